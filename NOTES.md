@@ -1,0 +1,16 @@
+# Notes
+
+## Open questions
+- **How endless is the rush hour?** SPEC.md gives each plate one strip for hurrying and one for
+  losing, both in its own topping, so a plate that has caught somebody else's has no strip to go on
+  with. The sheet has exactly the strips that SPEC.md lists, and the rush hour goes on because new
+  plates keep arriving.
+
+## Rules that must always hold
+1. A topping that flies out of one strip enters any catching strip at the same height and tilt.
+2. Hurrying loops join without a jump, and so do hurrying, losing and catching, played in that order.
+3. No paint strays into a neighboring frame.
+4. Every egg of roe that takes off also lands, even the late one.
+5. Each plate has a strip for hurrying, one for losing its topping, and one for being flattened by
+   each of the others' toppings.
+6. The same seed always gives the same sheet.
