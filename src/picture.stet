@@ -1,0 +1,75 @@
+// A grid of pixels, and its PPM file.
+
+pub data Color { red: u8, green: u8, blue: u8 }
+
+// Takes a color as it's written on the web, such as 0xe34234.
+pub fn rgb(hex: u32) -> Color {
+  Color { red: u8.wrap(hex >> 16), green: u8.wrap(hex >> 8), blue: u8.wrap(hex) }
+}
+
+pub data Rect { left: Int, top: Int, width: Size, height: Size }
+
+pub spec fn Rect.covers(self, x: Int, y: Int) -> Bool {
+  @left <= x < @left + @width and @top <= y < @top + @height
+}
+
+pub type Picture { pub readonly width: Size, pub readonly rows: List<List<Color>> }
+  claim every row in @rows { row.size == @width }
+
+pub fn Picture.new(width: Size, height: Size, color: Color) -> Picture {
+  Picture { width, rows: List.filled(height, List.filled(width, color)) }
+}
+
+pub fn Picture.height(self) -> Size { @rows.size }
+
+// Copies `panel` into `area`, and touches nothing else.
+pub fn Picture.paste(edit self, panel: Picture, area: Rect) {
+  require panel.width == area.width and panel.rows.size == area.height
+  require 0 <= area.left <= @width - area.width and 0 <= area.top <= @rows.size - area.height
+  claim @width == old @width and @rows.size == old @rows.size
+  claim every y in 0..@rows.size {
+    every x in 0..@width {
+      @rows[y][x]
+        == if area.covers(x, y) {
+          panel.rows[y - area.top][x - area.left]
+        } else {
+          (old @rows)[y][x]
+        }
+    }
+  }
+
+  for done, row in panel.rows {
+    invariant @width == old @width and @rows.size == old @rows.size
+    invariant every y in 0..@rows.size {
+      every x in 0..@width {
+        @rows[y][x]
+          == if area.covers(x, y) and y < area.top + done {
+            panel.rows[y - area.top][x - area.left]
+          } else {
+            (old @rows)[y][x]
+          }
+      }
+    }
+
+    overwrite(edit @rows[area.top + done], area.left, row)
+  }
+}
+
+fn overwrite(edit row: [Color], left: Int, colors: [Color]) {
+  require 0 <= left <= row.size - colors.size
+  claim every x in 0..row.size {
+    row[x] == if left <= x < left + colors.size { colors[x - left] } else { (old row)[x] }
+  }
+
+  for x, color in colors { row[left + x] = color }
+}
+
+// The picture as a binary (P6) PPM file.
+pub fn Picture.ppm(self) -> List<u8> {
+  var file = concat(["P6\n{@width} {@height()}\n255\n"])
+  for row in @rows {
+    for color in row { file.extend([color.red, color.green, color.blue]) }
+  }
+
+  file
+}
