@@ -7,6 +7,19 @@ pub fn rgb(hex: u32) -> Color {
   Color { red: u8.wrap(hex >> 16), green: u8.wrap(hex >> 8), blue: u8.wrap(hex) }
 }
 
+// Goes from this color, at 0, to `other`, at 1.
+pub fn Color.mix(self, other: Color, share: F64) -> Color {
+  Color {
+    red: mix_channel(@red, other.red, share),
+    green: mix_channel(@green, other.green, share),
+    blue: mix_channel(@blue, other.blue, share),
+  }
+}
+
+fn mix_channel(from: u8, to: u8, share: F64) -> u8 {
+  u8((F64(from) + (F64(to) - F64(from)) * share + 0.5).to_int_clamped(0, 255))
+}
+
 pub data Rect { left: Int, top: Int, width: Size, height: Size }
 
 pub spec fn Rect.covers(self, x: Int, y: Int) -> Bool {
@@ -21,6 +34,10 @@ pub fn Picture.new(width: Size, height: Size, color: Color) -> Picture {
 }
 
 pub fn Picture.height(self) -> Size { @rows.size }
+
+pub fn Picture.blend(edit self, x: Int, y: Int, color: Color, opacity: F64) {
+  @rows[y][x] = @rows[y][x].mix(color, opacity)
+}
 
 // Copies `panel` into `area`, and touches nothing else.
 pub fn Picture.paste(edit self, panel: Picture, area: Rect) {
