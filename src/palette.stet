@@ -6,4 +6,3 @@ pub const cream = rgb(0xfff3d2)
 pub const ink = rgb(0x2a1712)
 pub const shadow = rgb(0x0c0608)
 pub const gold = rgb(0xf6b93b)
-pub const board = rgb(0x1d4553)

@@ -11,14 +11,21 @@ expect_exit() {
 }
 
 # The sheet is a whole PPM file, and is the same whether it's printed or saved.
-expect_exit 0 "$PROGRAM" --out saved.ppm
+expect_exit 0 "$PROGRAM" 7 --out saved.ppm
 [ ! -s out ]
 [ "$(head -n 3 saved.ppm | tr '\n' ' ')" = "P6 2608 4096 255 " ]
 [ "$(wc -c < saved.ppm)" -eq $((17 + 2608 * 4096 * 3)) ]
-expect_exit 0 "$PROGRAM"
+expect_exit 0 "$PROGRAM" 7
 cmp out saved.ppm
 
-expect_exit 1 "$PROGRAM" --out missing/sheet.ppm
+# Another seed gives another sheet, and a seed has to be a whole number.
+expect_exit 0 "$PROGRAM" -9223372036854775808
+if cmp -s out saved.ppm; then exit 1; fi
+expect_exit 2 "$PROGRAM"
+expect_exit 2 "$PROGRAM" tuna
+expect_exit 2 "$PROGRAM" 9223372036854775808
+
+expect_exit 1 "$PROGRAM" 7 --out missing/sheet.ppm
 grep -q 'no such file or folder' err
 
 expect_exit 0 "$PROGRAM" --help

@@ -1,0 +1,48 @@
+// Everything that the seed decides.
+import arrays
+import random
+import ./picture { Color, rgb }
+
+pub const plate_count = 4
+
+// A plate's place on the menu.
+pub type Plate = Int where 0 <= it < plate_count
+
+pub type Topping = salmon | omelette | roe | prawn | octopus | mackerel
+
+const specials: List<Topping> = [:prawn, :octopus, :mackerel]
+
+// Who the rice is.
+pub type Persona = clerk | boss | diva | coach | intern | baker
+
+pub data Commuter { persona: Persona, glaze: Color, topping: Topping }
+
+pub data Menu { seed: Int, board: Color, commuters: [Commuter; plate_count] }
+
+const boards = [rgb(0x1d4553), rgb(0x24365e), rgb(0x22493a), rgb(0x43294a)]
+
+const glazes = [
+  rgb(0x4f9fd8),
+  rgb(0x63b56a),
+  rgb(0xf6b93b),
+  rgb(0xb58ae0),
+  rgb(0x4cc9bd),
+  rgb(0xf59ab5),
+]
+
+pub fn Menu.new(seed: Int) -> Menu {
+  var rng = random.new(seed)
+  var toppings: List<Topping> = [:salmon, :omelette, :roe, specials[rng.below(specials.size)]]
+  rng.shuffle(edit toppings)
+  personas = rng.sample(Persona.all, plate_count)
+  colors = rng.sample(glazes, plate_count)
+  Menu {
+    seed,
+    board: boards[rng.below(boards.size)],
+    commuters: arrays.filled_by(plate => Commuter {
+      persona: personas[plate],
+      glaze: colors[plate],
+      topping: toppings[plate],
+    }),
+  }
+}

@@ -1,0 +1,17 @@
+test "salmon, omelette and roe are always on, with one special" (seed: Int) {
+  toppings = Menu(seed).commuters.map(commuter => commuter.topping)
+  expect toppings.has(:salmon) and toppings.has(:omelette) and toppings.has(:roe)
+  expect Set.of(toppings).size == 4
+}
+
+test "no two commuters look alike" (seed: Int) {
+  commuters = Menu(seed).commuters
+  expect Set.of(commuters.map(commuter => commuter.persona)).size == 4
+  expect Set.of(commuters.map(commuter => commuter.glaze)).size == 4
+}
+
+test "every topping and persona turns up" {
+  commuters = List.filled_by(30, seed => Menu(seed)).flat_map(menu => copy menu.commuters[..])
+  expect Set.of(commuters.map(commuter => commuter.topping)).size == Topping.all.size
+  expect Set.of(commuters.map(commuter => commuter.persona)).size == Persona.all.size
+}

@@ -1,0 +1,4 @@
+test "a plate's rows are hurrying, losing, and then catching in the menu's order" {
+  acts: List<Act> = [:hurrying, :losing, :catching(0), :catching(2), :catching(3)]
+  for nth, act in acts { expect strip_in(5 + nth) == Strip { plate: 1, act } }
+}
