@@ -1,6 +1,7 @@
 // Everything that the seed decides.
 import arrays
 import random
+import ./layout { Frame, frames_per_strip }
 import ./picture { Color, rgb }
 
 pub const plate_count = 4
@@ -13,9 +14,15 @@ pub type Topping = salmon | omelette | roe | prawn | octopus | mackerel
 const specials: List<Topping> = [:prawn, :octopus, :mackerel]
 
 // Who the rice is.
-pub type Persona = clerk | boss | diva | coach | intern | baker
+pub type Persona = clerk | boss | diva | coach | intern | poet
 
-pub data Commuter { persona: Persona, glaze: Color, topping: Topping }
+// It takes a whole number of bounces to fill a hurrying loop.
+pub type Bounces = Int where 2 <= it <= 3
+
+// How the rice hurries. `spring` is how high it hops, and `stoop` how far it leans, in pixels.
+pub data Gait { bounces: Bounces, head_start: Frame, spring: F64, stoop: F64 }
+
+pub data Commuter { persona: Persona, glaze: Color, gait: Gait, topping: Topping }
 
 pub data Menu { seed: Int, board: Color, commuters: [Commuter; plate_count] }
 
@@ -42,7 +49,17 @@ pub fn Menu.new(seed: Int) -> Menu {
     commuters: arrays.filled_by(plate => Commuter {
       persona: personas[plate],
       glaze: colors[plate],
+      gait: pick_gait(edit rng),
       topping: toppings[plate],
     }),
+  }
+}
+
+fn pick_gait(edit rng: random.Rng) -> Gait {
+  Gait {
+    bounces: if rng.chance(0.7) { 2 } else { 3 },
+    head_start: rng.below(frames_per_strip),
+    spring: 4 + 5 * rng.float(),
+    stoop: 3 + 7 * rng.float(),
   }
 }

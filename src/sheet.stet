@@ -5,6 +5,7 @@ import ./layout { Panel }
 import ./menu { Menu }
 import ./palette
 import ./picture { Picture }
+import ./scene
 import ./signs
 import ./strips { strip_in }
 
@@ -25,6 +26,7 @@ fn draw_panel(menu: Menu, panel: Panel) -> Drawing {
   match panel {
     :title => signs.title(menu)
     :label(row) => signs.label(menu, strip_in(row))
-    :frame(_, _) | :pileup => Drawing {}
+    :frame(row, frame) => scene.frame(menu, strip_in(row), frame)
+    :pileup => Drawing {}
   }
 }

@@ -1,0 +1,106 @@
+// The rice's expressions. The origin is between its eyes.
+import ./acting { Mood }
+import ./drawing { Drawing }
+import ./geometry { Point, ellipse, point }
+import ./menu { Persona }
+import ./palette { ink, vermilion }
+import ./picture { rgb }
+
+const blush = rgb(0xffb199)
+const eye_gap = 12.0
+
+// An open eye looks toward a point, which is at most 1 away.
+type Eyes = open(Point)
+
+type Mouth = grin
+
+// `frown` is how far the brows slope down toward the nose.
+table expression(mood: Mood) -> Expression {
+  :keen => Expression { eyes: :open(point(1, 0)), frown: 2.5, mouth: :grin }
+}
+
+data Expression { eyes: Eyes, frown: F64, mouth: Mouth }
+
+pub fn face(persona: Persona, mood: Mood) -> Drawing {
+  look = expression(mood)
+  var face = Drawing {}
+  for side in [-1.0, 1.0] {
+    var half = Drawing {}
+    half.fill(ellipse(point(9, 9), 5.5, 3.2), blush)
+    half.add(eye(look.eyes, side))
+    brow = [point(-6, -9 + look.frown), point(0, -10.5), point(6, -9.5 - look.frown)]
+    half.flick(brow, if persona == :coach { 6 } else { 3 }, ink)
+    half.add(eye_trimmings(persona))
+    face.add(half.warped(spot => point((spot.x + eye_gap) * side, spot.y)))
+  }
+
+  face.add(mouth(look.mouth, if persona == :diva { vermilion } else { ink }).placed(point(0, 13)))
+  face.add(whiskers(persona))
+  face
+}
+
+// Both eyes are drawn as the one on the right. The other, whose `side` is -1, is then mirrored.
+fn eye(eyes: Eyes, side: F64) -> Drawing {
+  var eye = Drawing {}
+  match eyes {
+    :open(gaze) => {
+      pupil = point(gaze.x * side, gaze.y) * 2
+      eye.fill(ellipse(pupil, 3.6, 5), ink)
+      eye.dot(pupil + point(-side, -2), 1.3, palette.cream)
+    }
+  }
+
+  eye
+}
+
+fn eye_trimmings(persona: Persona) -> Drawing {
+  var trim = Drawing {}
+  match persona {
+    :clerk => {
+      trim.line(ellipse(point(0, 0), 9, 8.5), 2, ink)
+      trim.line([point(-eye_gap, -2), point(-9, -1)], 2, ink)
+    }
+    :diva => for rise in [-1.0, -6.0] {
+      trim.flick([point(4, rise / 2 - 1), point(8, rise * 0.7), point(12, rise - 1)], 2.4, ink)
+    }
+    :intern => for spot in [point(5, 9), point(9, 7), point(11, 11)] {
+      trim.dot(spot, 1.2, vermilion)
+    }
+    :boss | :coach | :poet => {}
+  }
+
+  trim
+}
+
+fn mouth(shape: Mouth, color: picture.Color) -> Drawing {
+  var mouth = Drawing {}
+  match shape {
+    :grin => {
+      teeth = geometry.closed_curve([point(-8, -3), point(9, -4), point(6, 4), point(-5, 4)])
+      mouth.fill(teeth, palette.white)
+      mouth.line(teeth, 2, color)
+      for x in [-2.5, 3.0] { mouth.line([point(x, -4), point(x, 4)], 1.2, color) }
+    }
+  }
+
+  mouth
+}
+
+fn whiskers(persona: Persona) -> Drawing {
+  var hair = Drawing {}
+  if persona == :boss {
+    for side in [-1.0, 1.0] {
+      hair.flick(
+        [point(0, 6), point(7 * side, 8), point(14 * side, 10), point(20 * side, 5)],
+        6.5,
+        ink,
+      )
+    }
+  }
+
+  if persona == :poet {
+    hair.flick([point(0, 20), point(0, 24), point(-5, 30)], 7, ink)
+  }
+
+  hair
+}

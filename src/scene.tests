@@ -1,0 +1,22 @@
+import ./layout { frames_per_strip }
+import ./menu { Plate }
+import ./raster
+
+// The farthest that any point of a drawing has moved. Both have to have the same strokes.
+fn farthest_move(before: Drawing, after: Drawing) -> F64 {
+  (from, to) = (nibs(before), nibs(after))
+  expect from.size == to.size
+  List.filled_by(from.size, at => (to[at].center - from[at].center).length()).max() else 0
+}
+
+fn nibs(drawing: Drawing) -> List<raster.Nib> {
+  drawing.coats.flat_map(coat => coat.shapes.flat_map(shape => shape.nibs()))
+}
+
+test "a hurrying loop's join is no bigger a step than its others" (seed: Int, plate: Plate) {
+  menu = Menu(seed)
+  frames = List.filled_by(frames_per_strip, at => figure(menu, Strip { plate, act: :hurrying }, at))
+  steps = List.filled_by(frames.size - 1, at => farthest_move(frames[at], frames[at + 1]))
+  expect steps.all(step => step > 1)
+  expect steps.any(step => step >= farthest_move(frames[frames.size - 1], frames[0]))
+}
