@@ -11,7 +11,7 @@ pub data Coat { shapes: List<Shape>, color: Color, opacity: F64 = 1 }
 // The first coat is the farthest back.
 pub data Drawing { coats: List<Coat> = [] }
 
-const shadow_opacity = 0.5
+const shadow_opacity = 0.6
 
 pub fn Drawing.add(edit self, take other: Drawing) { @coats.append(other.coats) }
 

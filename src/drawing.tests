@@ -5,7 +5,7 @@ test "a shadow falls down and to the right, behind what casts it" {
   drawing.dot(point(8, 8), 4, palette.vermilion)
   drawing.shadowed().paint_on(edit canvas)
   expect canvas.rows[9][9] == palette.vermilion
-  expect canvas.rows[13][13] == white.mix(palette.shadow, 0.5)
+  expect canvas.rows[13][13] == white.mix(palette.shadow, shadow_opacity)
   expect canvas.rows[3][3] == white
 }
 

@@ -3,6 +3,7 @@ import arrays
 import random
 import ./layout { Frame, frames_per_strip }
 import ./picture { Color, rgb }
+import ./roe
 
 pub const plate_count = 4
 
@@ -24,9 +25,9 @@ pub data Gait { bounces: Bounces, head_start: Frame, spring: F64, stoop: F64 }
 
 pub data Commuter { persona: Persona, glaze: Color, gait: Gait, topping: Topping }
 
-pub data Menu { seed: Int, board: Color, commuters: [Commuter; plate_count] }
+pub data Menu { seed: Int, board: Color, commuters: [Commuter; plate_count], eggs: List<roe.Egg> }
 
-const boards = [rgb(0x1d4553), rgb(0x24365e), rgb(0x22493a), rgb(0x43294a)]
+const boards = [rgb(0x226470), rgb(0x30528c), rgb(0x2c654e), rgb(0x584078)]
 
 const glazes = [
   rgb(0x4f9fd8),
@@ -52,6 +53,7 @@ pub fn Menu.new(seed: Int) -> Menu {
       gait: pick_gait(edit rng),
       topping: toppings[plate],
     }),
+    eggs: roe.lay(edit rng),
   }
 }
 

@@ -3,6 +3,7 @@ import ./acting
 import ./commuter
 import ./drawing { Drawing }
 import ./geometry { point, wave }
+import ./hats
 import ./layout { Frame, frame_width }
 import ./menu { Menu }
 import ./palette
@@ -18,8 +19,12 @@ pub fn frame(menu: Menu, strip: Strip, frame: Frame) -> Drawing {
 // The commuter, who never leaves the frame.
 fn figure(menu: Menu, strip: Strip, frame: Frame) -> Drawing {
   rider = menu.commuters[strip.plate]
-  var figure = speed_lines(acting.rhythm(rider.gait, frame))
-  figure.add(commuter.draw(rider, acting.hurrying(rider.gait, frame)).shadowed())
+  pose = acting.hurrying(rider.gait, frame)
+  time = acting.rhythm(rider.gait, frame)
+  var figure = speed_lines(time)
+  var body = commuter.draw(rider, pose)
+  body.add(hats.worn(menu, rider.topping, pose, time))
+  figure.add(body.shadowed())
   figure
 }
 
