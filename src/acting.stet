@@ -1,5 +1,5 @@
 // How the plate and the rice move.
-import ./geometry { Point, direction, point, wave }
+import ./geometry { Point, direction, mix, point, wave }
 import ./layout { Frame, frame_width, frames_per_strip }
 import ./menu { Gait }
 import ./track
@@ -9,7 +9,7 @@ pub const rice_height = 52.0
 // The middle of a plate that's riding level.
 pub const plate_home = point(frame_width / 2, track.belt_y - 4)
 
-pub type Mood = keen
+pub type Mood = keen | alarmed | wincing | wailing | bereft
 
 // Angles are in degrees, and distances in pixels.
 pub data Pose {
@@ -21,6 +21,7 @@ pub data Pose {
   stretch: F64 = 1,   // the rice's height, where 1 is its usual height
   back_arm: F64 = 0,  // how far each arm is raised above level
   front_arm: F64 = 0,
+  effort: F64 = 1,  // how hard it's hurrying, from 0 to 1
   mood: Mood,
 }
 
@@ -56,5 +57,54 @@ pub fn hurrying(gait: Gait, frame: Frame) -> Pose {
     back_arm: -5 + 30 * wave(time),
     front_arm: 5 - 45 * wave(time),
     mood: :keen,
+  }
+}
+
+// A losing strip, frame by frame. `back` is how far the plate has been knocked back.
+table Swerve | effort: F64 | back: F64 | tip: F64 | spin: F64 | lean: F64 | stretch: F64 | arms: F64
+    | mood: Mood {
+  carefree  | 1   | 0  | 0   | 0   | 0   | 1    | 0   | :keen
+  noticing  | 0.6 | 0  | 0   | 0   | -4  | 1.08 | 30  | :alarmed
+  braking   | 0.2 | 2  | -7  | 0   | -13 | 1.08 | 55  | :alarmed
+  hitting   | 0   | 5  | 5   | 20  | 2   | 0.85 | 10  | :wincing
+  veering   | 0   | 11 | 13  | 65  | 7   | 1.05 | 40  | :wincing
+  parting   | 0   | 17 | 11  | 125 | 24  | 0.98 | 60  | :alarmed
+  grabbing  | 0   | 18 | 0   | 185 | 30  | 1.12 | 55  | :wailing
+  swinging  | 0   | 12 | -13 | 240 | 6   | 1.05 | 65  | :wailing
+  rejoining | 0   | 4  | -11 | 290 | -16 | 0.9  | 20  | :wailing
+  wobbling  | 0.1 | 0  | 4   | 325 | 8   | 1.06 | -10 | :bereft
+  staring   | 0.3 | 0  | -2  | 348 | -4  | 0.96 | -40 | :bereft
+  resuming  | 0.6 | 0  | 0   | 358 | 2   | 0.96 | -30 | :bereft
+}
+
+pub fn losing(gait: Gait, frame: Frame) -> Pose {
+  key = Swerve.all[frame]
+  swing = track.siding_offset(plate_home.x - track.junction_x(frame))
+  Pose {
+    place: plate_home + point(-key.back, swing),
+    tip: key.tip,
+    spin: key.spin,
+    lean: key.lean,
+    stretch: key.stretch,
+    back_arm: key.arms * 0.7,
+    front_arm: key.arms,
+    effort: key.effort,
+    mood: key.mood,
+  }.with_bounce(gait, frame)
+}
+
+// Mixes in as much of the hurrying loop as the pose's effort asks for, so that a strip can ease out
+// of the loop and back into it.
+fn Pose.with_bounce(self, gait: Gait, frame: Frame) -> Pose {
+  bounce = hurrying(gait, frame)
+  Pose {
+    ..self,
+    place: @place.mix(bounce.place, @effort),
+    tip: mix(@tip, bounce.tip, @effort),
+    hop: mix(@hop, bounce.hop, @effort),
+    lean: mix(@lean, bounce.lean, @effort),
+    stretch: mix(@stretch, bounce.stretch, @effort),
+    back_arm: mix(@back_arm, bounce.back_arm, @effort),
+    front_arm: mix(@front_arm, bounce.front_arm, @effort),
   }
 }

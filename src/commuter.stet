@@ -20,7 +20,8 @@ pub fn draw(commuter: Commuter, pose: Pose) -> Drawing {
   figure.add(arm(back_shoulder, back_hand))
 
   front_shoulder = pose.on_rice(point(rice_half_width - 4, -21))
-  figure.add(arm(front_shoulder, front_shoulder + direction(pose.tip - pose.front_arm) * 19))
+  reach = 19 + max(pose.lean, 0) / 2
+  figure.add(arm(front_shoulder, front_shoulder + direction(pose.tip - pose.front_arm) * reach))
 
   var body = rice()
   body.add(faces.face(commuter.persona, pose.mood).placed(point(5, -25)))

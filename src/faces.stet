@@ -1,22 +1,27 @@
 // The rice's expressions. The origin is between its eyes.
 import ./acting { Mood }
 import ./drawing { Drawing }
-import ./geometry { Point, ellipse, point }
+import ./geometry { Point, ellipse, point, wave }
 import ./menu { Persona }
 import ./palette { ink, vermilion }
 import ./picture { rgb }
 
 const blush = rgb(0xffb199)
+const tears = rgb(0x62c3f0)
 const eye_gap = 12.0
 
 // An open eye looks toward a point, which is at most 1 away.
-type Eyes = open(Point)
+type Eyes = open(Point) | wide(Point) | tearful | shut
 
-type Mouth = grin
+type Mouth = grin | gasp | howl | wobble
 
 // `frown` is how far the brows slope down toward the nose.
 table expression(mood: Mood) -> Expression {
-  :keen => Expression { eyes: :open(point(1, 0)), frown: 2.5, mouth: :grin }
+  :keen    => Expression { eyes: :open(point(1, 0)), frown: 2.5, mouth: :grin }
+  :alarmed => Expression { eyes: :wide(point(1, 0)), frown: -2.5, mouth: :gasp }
+  :wincing => Expression { eyes: :shut, frown: 3, mouth: :grin }
+  :wailing => Expression { eyes: :wide(point(0.8, -0.6)), frown: -3.5, mouth: :howl }
+  :bereft  => Expression { eyes: :tearful, frown: -3, mouth: :wobble }
 }
 
 data Expression { eyes: Eyes, frown: F64, mouth: Mouth }
@@ -27,7 +32,7 @@ pub fn face(persona: Persona, mood: Mood) -> Drawing {
   for side in [-1.0, 1.0] {
     var half = Drawing {}
     half.fill(ellipse(point(9, 9), 5.5, 3.2), blush)
-    half.add(eye(look.eyes, side))
+    half.add(eye_of(look.eyes, side))
     brow = [point(-6, -9 + look.frown), point(0, -10.5), point(6, -9.5 - look.frown)]
     half.flick(brow, if persona == :coach { 6 } else { 3 }, ink)
     half.add(eye_trimmings(persona))
@@ -40,7 +45,7 @@ pub fn face(persona: Persona, mood: Mood) -> Drawing {
 }
 
 // Both eyes are drawn as the one on the right. The other, whose `side` is -1, is then mirrored.
-fn eye(eyes: Eyes, side: F64) -> Drawing {
+fn eye_of(eyes: Eyes, side: F64) -> Drawing {
   var eye = Drawing {}
   match eyes {
     :open(gaze) => {
@@ -48,6 +53,16 @@ fn eye(eyes: Eyes, side: F64) -> Drawing {
       eye.fill(ellipse(pupil, 3.6, 5), ink)
       eye.dot(pupil + point(-side, -2), 1.3, palette.cream)
     }
+    :wide(gaze) => {
+      eye.fill(ellipse(point(0, 0), 7.5, 8.5), ink)
+      eye.fill(ellipse(point(0, 0), 5.8, 6.8), palette.white)
+      eye.dot(point(gaze.x * side, gaze.y) * 3.2, 2.6, ink)
+    }
+    :tearful => {
+      eye.flick([point(3, 17), point(3, 10), point(1, 3)], 5.5, tears)
+      eye.add(eye_of(:open(point(0.4, -0.8)), side))
+    }
+    :shut => eye.line([point(5, -4), point(-4, 0), point(5, 4)], 2.8, ink)
   }
 
   eye
@@ -81,6 +96,16 @@ fn mouth(shape: Mouth, color: picture.Color) -> Drawing {
       mouth.line(teeth, 2, color)
       for x in [-2.5, 3.0] { mouth.line([point(x, -4), point(x, 4)], 1.2, color) }
     }
+    :gasp => mouth.fill(ellipse(point(0, 1), 4, 5), color)
+    :howl => {
+      mouth.fill(ellipse(point(0, 2), 8.5, 7), color)
+      mouth.fill(ellipse(point(0, 5.5), 5, 2.6), blush)
+    }
+    :wobble => mouth.line(
+      geometry.sample(-8, 8, 16, x => point(x, 1.6 * wave(x / 8) + x * x / 24)),
+      2.4,
+      color,
+    )
   }
 
   mouth

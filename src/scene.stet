@@ -1,39 +1,37 @@
 // All that's in one frame of a strip.
-import ./acting
+import ./acting { Pose }
 import ./commuter
 import ./drawing { Drawing }
-import ./geometry { point, wave }
+import ./effects
 import ./hats
 import ./layout { Frame, frame_width }
 import ./menu { Menu }
-import ./palette
 import ./strips { Strip }
 import ./track
 
 pub fn frame(menu: Menu, strip: Strip, frame: Frame) -> Drawing {
   var scene = track.belt(frame_width, frame)
-  if strip.act == :hurrying { scene.add(figure(menu, strip, frame)) }
+  if strip.act == :losing { scene.add(track.junction(track.junction_x(frame))) }
+  if strip.act is not :catching(_) { scene.add(figure(menu, strip, frame)) }
   scene
 }
 
-// The commuter, who never leaves the frame.
-fn figure(menu: Menu, strip: Strip, frame: Frame) -> Drawing {
-  rider = menu.commuters[strip.plate]
-  pose = acting.hurrying(rider.gait, frame)
-  time = acting.rhythm(rider.gait, frame)
-  var figure = speed_lines(time)
-  var body = commuter.draw(rider, pose)
-  body.add(hats.worn(menu, rider.topping, pose, time))
-  figure.add(body.shadowed())
-  figure
+fn pose_in(menu: Menu, strip: Strip, frame: Frame) -> Pose {
+  gait = menu.commuters[strip.plate].gait
+  if strip.act == :losing { acting.losing(gait, frame) } else { acting.hurrying(gait, frame) }
 }
 
-fn speed_lines(time: F64) -> Drawing {
-  var lines = Drawing {}
-  for nth, y in [56.0, 71.0, 86.0] {
-    surge = wave(time + F64(nth) / 3)
-    lines.flick([point(38 + 6 * surge, y), point(13 + 7 * surge, y)], 3.5, palette.cream)
-  }
+// The commuter and what it's wearing, which never leave the frame.
+fn figure(menu: Menu, strip: Strip, frame: Frame) -> Drawing {
+  rider = menu.commuters[strip.plate]
+  pose = pose_in(menu, strip, frame)
+  time = acting.rhythm(rider.gait, frame)
+  var body = commuter.draw(rider, pose)
+  body.add(hats.worn(menu, rider.topping, pose, time))
 
-  lines
+  var figure = effects.speed_lines(pose, time)
+  figure.add(effects.swirl(pose))
+  figure.add(body.shadowed())
+  figure.add(effects.sparks(pose))
+  figure
 }

@@ -1,6 +1,8 @@
-import ./layout { frames_per_strip }
+import ./layout { frame_height, frames_per_strip }
 import ./menu { Plate }
+import ./picture { Picture }
 import ./raster
+import ./strips { Act }
 
 // The farthest that any point of a drawing has moved. Both have to have the same strokes.
 fn farthest_move(before: Drawing, after: Drawing) -> F64 {
@@ -19,4 +21,29 @@ test "a hurrying loop's join is no bigger a step than its others" (seed: Int, pl
   steps = List.filled_by(frames.size - 1, at => farthest_move(frames[at], frames[at + 1]))
   expect steps.all(step => step > 1)
   expect steps.any(step => step >= farthest_move(frames[frames.size - 1], frames[0]))
+}
+
+test "a losing strip starts just as a hurrying loop does" (seed: Int, plate: Plate) {
+  menu = Menu(seed)
+  expect painted(frame(menu, Strip { plate, act: :losing }, 0)).rows
+    == painted(frame(menu, Strip { plate, act: :hurrying }, 0)).rows
+}
+
+fn painted(drawing: Drawing) -> Picture {
+  var canvas = Picture(frame_width, frame_height, picture.rgb(0x808080))
+  drawing.paint_on(edit canvas)
+  canvas
+}
+
+fn is_inside_frame(drawing: Drawing) -> Bool {
+  nibs(drawing).all(nib => {
+    (center, reach) = (nib.center, nib.radius)
+    reach <= center.x <= frame_width - reach and reach <= center.y <= frame_height - reach
+  })
+}
+
+test "the frame's edge never cuts a commuter" (seed: Int, plate: Plate, at: Frame) {
+  for act in [Act.hurrying, Act.losing] {
+    expect is_inside_frame(figure(Menu(seed), Strip { plate, act }, at))
+  }
 }

@@ -1,6 +1,6 @@
 // The conveyor. The view follows the plate, so the track slides by to the left.
 import ./drawing { Drawing }
-import ./geometry { point }
+import ./geometry { Point, point, wave }
 import ./layout { Frame, frames_per_strip }
 import ./palette
 import ./picture { rgb }
@@ -42,6 +42,83 @@ fn slat() -> Drawing {
   back = geometry.arc(point(-56, 0), 10, half_width, 90, -90)
   var crescent = Drawing {}
   crescent.fill(front + back, slat_color)
-  crescent.flick([point(-9, -7), point(-4, 0), point(-9, 7)], 3, palette.cream)
+  crescent.add(chevron().placed(point(-6, 0)))
   crescent
+}
+
+// A junction is as long as a frame is wide. The way ahead is barred, and a siding swings out toward
+// the viewer and back.
+const junction_length = 192.0
+const siding_reach = 22.0
+
+// Where the junction begins in a frame of a losing strip. It's just out of sight in the first, and
+// has gone by the time that the next strip starts.
+pub fn junction_x(frame: Frame) -> F64 { junction_length - F64(frame * speed) }
+
+// How far the siding is from the straight belt, `along` pixels after the junction begins.
+pub fn siding_offset(along: F64) -> F64 {
+  if 0 < along < junction_length {
+    siding_reach * wave(along / junction_length / 2).powi(2)
+  } else {
+    0
+  }
+}
+
+pub fn junction(left: F64) -> Drawing {
+  var junction = signal().placed(point(34, -half_width)).shadowed()
+  junction.add(barrier().placed(point(96, -2)).shadowed())
+  junction.add(siding())
+  junction.placed(point(left, belt_y))
+}
+
+fn siding() -> Drawing {
+  var siding = Drawing {}, front = Drawing {}
+  front.line(siding_rail(half_width), 6, palette.vermilion)
+  siding.add(front.shadowed())
+  siding.fill(siding_rail(-half_width) + siding_rail(half_width).reversed(), slat_color)
+  for x in [30.0, 63.0, 96.0, 129.0, 162.0] {
+    slope = (siding_offset(x + 1) - siding_offset(x)).atan().to_degrees()
+    siding.add(chevron().placed(point(x, siding_offset(x)), slope))
+  }
+
+  siding.line(siding_rail(-half_width), 3.5, palette.vermilion)
+  siding.add(front)
+  siding.line(siding_rail(half_width - 1.5), 1.2, palette.cream)
+  siding
+}
+
+fn siding_rail(y: F64) -> List<Point> {
+  geometry.sample(8, junction_length - 12, 32, x => point(x, y + siding_offset(x)))
+}
+
+// An arrow on a post, which is all the warning that anybody gets.
+fn signal() -> Drawing {
+  var signal = Drawing {}, arrow = Drawing {}
+  signal.line([point(0, 0), point(0, -26)], 5, palette.cream)
+  signal.blob(geometry.ellipse(point(0, -36), 14, 14), palette.cream, 5)
+  arrow.line([point(-7, 0), point(3, 0)], 4.5, palette.ink)
+  arrow.fill([point(1, -6.5), point(10, 0), point(1, 6.5)], palette.ink)
+  signal.add(arrow.placed(point(0, -36), 45))
+  signal
+}
+
+// A striped board on two legs, standing on the origin.
+pub fn barrier() -> Drawing {
+  var barrier = Drawing {}
+  for x in [-15.0, 15.0] { barrier.line([point(x, 0), point(x, -20)], 5, palette.cream) }
+  board = [point(-24, -30), point(24, -30), point(24, -12), point(-24, -12), point(-24, -30)]
+  barrier.fill(board, palette.gold)
+  for x in [-22.0, -7.0, 8.0] {
+    stripe = [point(x, -12), point(x + 7, -30), point(x + 14, -30), point(x + 7, -12)]
+    barrier.fill(stripe, palette.ink)
+  }
+
+  barrier.line(board, 4, palette.vermilion)
+  barrier
+}
+
+fn chevron() -> Drawing {
+  var chevron = Drawing {}
+  chevron.flick([point(-3, -7), point(2, 0), point(-3, 7)], 3.5, palette.cream)
+  chevron
 }
