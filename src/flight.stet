@@ -1,0 +1,86 @@
+// A topping's flight from one plate to the next. A losing strip and a catching strip are two
+// windows on the same flight: the catcher's is one frame's width to the right, and starts later.
+import ./layout { Frame, frame_width, frames_per_strip }
+
+// How many frames after the losing strip a catching strip starts.
+pub const catch_lag = 6
+
+// The frame of a losing strip in which the topping is last worn.
+const takeoff = 4
+const stage_count = 8
+const start_x = frame_width / 2
+const start_height = 102
+
+// How far a flight has got. The topping crosses from one strip to the other in stage 4.
+pub type Stage = Int where 0 <= it < stage_count
+
+// For how many frames an egg hangs in the air before it follows the others.
+pub type Delay = Int where 0 <= it <= 3
+
+pub type Rise = Int where 22 <= it <= 28
+pub type Degrees = Int where -45 <= it <= 45
+
+// `rise` and `tilt` are reached in mid-flight, and `tumble` is how far it turns in each frame.
+pub data Throw { rise: Rise, tilt: Degrees, tumble: Degrees }
+
+// In pixels from the frame's left and bottom edges, and degrees clockwise.
+pub data Spot { stage: Stage, x: Int, height: Int, tilt: Int }
+
+pub type Whereabouts = on_thrower | flying(Spot) | on_catcher
+
+// The arc is flat on top, since the topping carries straight on.
+table percent_risen(stage: Stage) -> Int {
+  0     => 0
+  1     => 50
+  2     => 85
+  3..=5 => 100
+  6     => 95
+  7     => 70
+}
+
+// `time` counts frames from the start of the losing strip, and `left` is the window's left edge.
+fn Throw.locate(self, delay: Delay, time: Int, left: Int) -> Whereabouts {
+  if time <= takeoff { return :on_thrower }
+  stage = max(time - takeoff - delay, 0)
+  if stage >= stage_count { return :on_catcher }
+  :flying(Spot {
+    stage,
+    x: start_x + stage * frame_width / stage_count - left,
+    height: start_height + @rise * percent_risen(stage) / 100,
+    tilt: @tumble * stage + @tilt * percent_risen(stage) / 100,
+  })
+}
+
+pub fn Throw.in_losing_strip(self, delay: Delay, frame: Frame) -> Whereabouts {
+  @locate(delay, frame, 0)
+}
+
+pub fn Throw.in_catching_strip(self, delay: Delay, frame: Frame) -> Whereabouts {
+  @locate(delay, frame + catch_lag, frame_width)
+}
+
+// While both strips play, they show the topping at the same height and tilt, a frame's width apart.
+pub proof fn strips_agree(throw: Throw, delay: Delay, frame: Frame) {
+  require frame >= catch_lag
+
+  spec leaving = throw.in_losing_strip(delay, frame)
+  spec entering = throw.in_catching_strip(delay, frame - catch_lag)
+  claim leaving is :flying(out)
+    and entering is :flying(into)
+    and out.height == into.height
+    and out.tilt == into.tilt
+    and out.stage == into.stage
+    and out.x == into.x + frame_width
+}
+
+// However late it is, a piece starts on the thrower, has reached the edge when the losing strip
+// ends, and is on the catcher for the last three frames of the catching strip.
+pub proof fn what_takes_off_lands(throw: Throw, delay: Delay) {
+  claim throw.in_losing_strip(delay, 0) == :on_thrower
+  claim throw.in_losing_strip(delay, frames_per_strip - 1) is :flying(spot)
+    and spot.x >= frame_width
+  claim throw.in_catching_strip(delay, 0) is :flying(spot) and spot.x < 0
+  claim every frame in frames_per_strip - 3..frames_per_strip {
+    throw.in_catching_strip(delay, frame) == :on_catcher
+  }
+}
