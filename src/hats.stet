@@ -1,39 +1,95 @@
-// Puts toppings on heads.
+// Draws a topping wherever it is: on a head or in the air.
 import ./acting { Pose, rice_height }
 import ./drawing { Drawing }
-import ./geometry { Point, point, wave }
+import ./flight { Delay, Spot, Stage }
+import ./geometry { direction, point, wave }
+import ./layout { frame_height }
 import ./menu { Menu, Topping }
-import ./roe
+import ./palette
+import ./roe { Egg }
 import ./toppings { Flex }
 
-// Where a topping is, and what shape it's in.
-data Perch { place: Point, tilt: F64, flex: Flex }
+// A part of a topping that flies by itself.
+pub type Piece = whole(Topping) | egg(Egg)
 
-// A topping on top of the rice, whose bounce has got as far as `time`.
-pub fn worn(menu: Menu, topping: Topping, pose: Pose, time: F64) -> Drawing {
-  perch = perch_on(pose, time)
-  draw(menu, topping, perch.flex).placed(perch.place, perch.tilt)
+pub fn pieces(menu: Menu, topping: Topping) -> List<Piece> {
+  if topping == :roe { menu.eggs.map(egg => Piece.egg(egg)) } else { [:whole(topping)] }
 }
 
-fn perch_on(pose: Pose, time: F64) -> Perch {
-  Perch {
-    place: pose.on_rice(point(0, -rice_height)) - point(0, 5 + 1.5 * wave(time - 0.2)),
-    tilt: pose.tip + pose.lean * 0.4 - 3,
-    flex: Flex { droop: 30 + 12 * wave(time - 0.1), ripple: 6, time },
+pub fn Piece.delay(self) -> Delay {
+  if self is :egg(egg) and egg.is_late { 3 } else { 0 }
+}
+
+// The piece on top of the rice, whose bounce has got as far as `time`.
+pub fn Piece.worn(self, pose: Pose, time: F64) -> Drawing {
+  place = pose.on_rice(point(0, -rice_height)) - point(0, 5 + 1.5 * wave(time - 0.2))
+  tilt = pose.tip + pose.lean * 0.4 - 3
+  match self {
+    :whole(topping) => {
+      flex = Flex { droop: 30 + 12 * wave(time - 0.1), ripple: 6, time }
+      draw_whole(topping, flex).placed(place, tilt)
+    }
+    :egg(egg) => egg.draw().placed(place + egg.nest.rotate(direction(tilt)))
   }
 }
 
-fn draw(menu: Menu, topping: Topping, flex: Flex) -> Drawing {
+// This is given nothing about the strip, so it draws the same thing in both of them.
+pub fn Piece.flying(self, spot: Spot) -> Drawing {
+  place = point(F64(spot.x), F64(frame_height - spot.height))
+  tilt = F64(spot.tilt)
+  match self {
+    :whole(topping) => {
+      var piece = streaks(48, [-9, 6]).placed(place)
+      piece.add(draw_whole(topping, flex_in_flight(topping, spot.stage)).placed(place, tilt))
+      piece
+    }
+    :egg(egg) => {
+      var piece = egg.draw()
+      if egg.is_late {
+        piece.add(if spot.stage == 0 { alarm() } else { streaks(11, [-4, 3]) })
+      }
+
+      piece.placed(place + egg.in_flight(spot.stage).rotate(direction(tilt)))
+    }
+  }
+}
+
+fn flex_in_flight(topping: Topping, stage: Stage) -> Flex {
+  time = F64(stage)
+  match topping {
+    :salmon => Flex { droop: 38 * wave(time * 0.3 + 0.4), ripple: 46, time: time * 0.3 }
+    :prawn => Flex { droop: 75 + 35 * wave(time / 3) }
+    :octopus => Flex { droop: -45 * wave(time / 5), ripple: 30, time: time / 3 }
+    :mackerel => Flex { droop: 42 * wave(time / 2 + 0.25), ripple: 10, time: time / 4 }
+    :omelette | :roe => Flex {}
+  }
+}
+
+fn draw_whole(topping: Topping, flex: Flex) -> Drawing {
   match topping {
     :salmon => toppings.salmon(flex)
     :omelette => toppings.omelette()
     :prawn => toppings.prawn(flex)
     :octopus => toppings.octopus(flex)
     :mackerel => toppings.mackerel(flex)
-    :roe => {
-      var heap = Drawing {}
-      for egg in menu.eggs { heap.add(roe.egg().placed(egg.nest)) }
-      heap
-    }
+    :roe => panic("roe is drawn an egg at a time")
   }
+}
+
+// Lines in the air that begin `behind` pixels to the left of the origin.
+fn streaks(behind: F64, heights: [F64]) -> Drawing {
+  var streaks = Drawing {}
+  for y in heights {
+    streaks.flick([point(-behind, y), point(-behind - 17, y + 1)], 3, palette.cream)
+  }
+
+  streaks
+}
+
+// An exclamation mark over an egg that has just noticed that it's alone.
+fn alarm() -> Drawing {
+  var mark = Drawing {}
+  mark.flick([point(5, -35), point(2, -20)], 6, palette.cream)
+  mark.dot(point(1, -15), 2.3, palette.cream)
+  mark
 }

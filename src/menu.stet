@@ -1,6 +1,7 @@
 // Everything that the seed decides.
 import arrays
 import random
+import ./flight { Degrees, Rise, Throw }
 import ./layout { Frame, frames_per_strip }
 import ./picture { Color, rgb }
 import ./roe
@@ -10,7 +11,15 @@ pub const plate_count = 4
 // A plate's place on the menu.
 pub type Plate = Int where 0 <= it < plate_count
 
-pub type Topping = salmon | omelette | roe | prawn | octopus | mackerel
+// `tumble` is how far it turns in each frame of a flight.
+pub table Topping | tumble: Degrees {
+  salmon          | 0
+  omelette        | 45
+  roe             | 0
+  prawn           | -45
+  octopus         | 0
+  mackerel        | 0
+}
 
 const specials: List<Topping> = [:prawn, :octopus, :mackerel]
 
@@ -25,7 +34,14 @@ pub data Gait { bounces: Bounces, head_start: Frame, spring: F64, stoop: F64 }
 
 pub data Commuter { persona: Persona, glaze: Color, gait: Gait, topping: Topping }
 
-pub data Menu { seed: Int, board: Color, commuters: [Commuter; plate_count], eggs: List<roe.Egg> }
+pub data Menu {
+  seed: Int,
+  board: Color,
+  commuters: [Commuter; plate_count],
+  eggs: List<roe.Egg>,
+  rise: Rise,
+  tilt: Degrees,
+}
 
 const boards = [rgb(0x226470), rgb(0x30528c), rgb(0x2c654e), rgb(0x584078)]
 
@@ -54,7 +70,14 @@ pub fn Menu.new(seed: Int) -> Menu {
       topping: toppings[plate],
     }),
     eggs: roe.lay(edit rng),
+    rise: rng.between(22, 28),
+    tilt: rng.between(-14, 14),
   }
+}
+
+// A throw depends on the topping, and not on who loses it or who catches it.
+pub fn Menu.throw(self, topping: Topping) -> Throw {
+  Throw { rise: @rise, tilt: @tilt, tumble: topping.tumble }
 }
 
 fn pick_gait(edit rng: random.Rng) -> Gait {

@@ -6,3 +6,13 @@ test "no egg in a heap hides another" (seed: Int) {
     expect eggs.count(other => (other.nest - egg.nest).length() < 9) == 1
   }
 }
+
+test "exactly one egg is late, and the rest are well apart in mid-flight" (seed: Int) {
+  var rng = random.new(seed)
+  eggs = lay(edit rng)
+  expect eggs.count(egg => egg.is_late) == 1
+  cloud = eggs.filter(egg => not egg.is_late).map(egg => egg.in_flight(4))
+  for spot in cloud {
+    expect cloud.count(other => (other - spot).length() < 12) == 1
+  }
+}

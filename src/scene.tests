@@ -2,6 +2,7 @@ import ./layout { frame_height, frames_per_strip }
 import ./menu { Plate }
 import ./picture { Picture }
 import ./raster
+import ./roe
 import ./strips { Act }
 
 // The farthest that any point of a drawing has moved. Both have to have the same strokes.
@@ -46,4 +47,20 @@ test "the frame's edge never cuts a commuter" (seed: Int, plate: Plate, at: Fram
   for act in [Act.hurrying, Act.losing] {
     expect is_inside_frame(figure(Menu(seed), Strip { plate, act }, at))
   }
+}
+
+fn eggs_in(drawing: Drawing) -> Size { drawing.coats.count(coat => coat.color == roe.yolk) }
+
+fn plate_with(menu: Menu, topping: Topping) -> Plate {
+  menu.commuters.find_where(commuter => commuter.topping == topping) else panic("it's on the menu")
+}
+
+test "the eggs leave together, apart from the late one" (seed: Int) {
+  menu = Menu(seed)
+  strip = Strip { plate: plate_with(menu, :roe), act: :losing }
+  expect eggs_in(figure(menu, strip, 4)) == menu.eggs.size
+  expect eggs_in(figure(menu, strip, 5)) == 0
+  expect eggs_in(airborne(menu, strip, 5)) == menu.eggs.size
+  yolks = airborne(menu, strip, 10).coats.filter(coat => coat.color == roe.yolk)
+  expect nibs(Drawing { coats: yolks }).count(nib => nib.center.x < frame_width - 8) == 1
 }
