@@ -1,7 +1,7 @@
 // How the plate and the rice move.
 import ./geometry { Point, direction, mix, point, wave }
 import ./layout { Frame, frame_width, frames_per_strip }
-import ./menu { Gait }
+import ./menu { Gait, Topping }
 import ./track
 
 pub const rice_height = 52.0
@@ -9,7 +9,17 @@ pub const rice_height = 52.0
 // The middle of a plate that's riding level.
 pub const plate_home = point(frame_width / 2, track.belt_y - 4)
 
-pub type Mood = keen | alarmed | wincing | wailing | bereft
+pub type Mood =
+  | keen
+  | alarmed
+  | wincing
+  | wailing
+  | bereft
+  | wary
+  | dreading
+  | flattened
+  | puzzled
+  | pleased
 
 // Angles are in degrees, and distances in pixels.
 pub data Pose {
@@ -21,13 +31,14 @@ pub data Pose {
   stretch: F64 = 1,   // the rice's height, where 1 is its usual height
   back_arm: F64 = 0,  // how far each arm is raised above level
   front_arm: F64 = 0,
+  splat: F64 = 0,   // how flat the topping has been slapped, from 0 to 1
   effort: F64 = 1,  // how hard it's hurrying, from 0 to 1
   mood: Mood,
 }
 
 // Where a spot on the upright rice, measured from the middle of its base, is in this pose.
 pub fn Pose.on_rice(self, spot: Point) -> Point {
-  bulge = @stretch.pow(-0.42)
+  bulge = @stretch.pow(-0.36)
   bent = point(spot.x * bulge - @lean * spot.y / rice_height, spot.y * @stretch - @hop + 2)
   @place + bent.rotate(direction(@tip))
 }
@@ -88,6 +99,38 @@ pub fn losing(gait: Gait, frame: Frame) -> Pose {
     stretch: key.stretch,
     back_arm: key.arms * 0.7,
     front_arm: key.arms,
+    effort: key.effort,
+    mood: key.mood,
+  }.with_bounce(gait, frame)
+}
+
+// A catching strip, frame by frame. The topping lands in `struck`.
+table Catch | effort: F64 | splat: F64 | hop: F64 | lean: F64 | stretch: F64 | arms: F64
+    | mood: Mood {
+  bald        | 0.9 | 0    | 0 | 0  | 1    | -30 | :bereft
+  listening   | 0.7 | 0    | 0 | 0  | 1    | -10 | :wary
+  glancing    | 0.4 | 0    | 0 | -6 | 1.04 | 0   | :wary
+  gaping      | 0.1 | 0    | 0 | 6  | 1.05 | 35  | :dreading
+  cowering    | 0   | 0    | 0 | 14 | 0.88 | 65  | :dreading
+  bracing     | 0   | 0    | 0 | 7  | 0.74 | 75  | :wincing
+  struck      | 0   | 1    | 0 | 8  | 1    | 25  | :flattened
+  pancaked    | 0   | 0.9  | 0 | 4  | 1    | 0   | :flattened
+  peeling     | 0   | 0.65 | 0 | -5 | 1    | -8  | :flattened
+  springing   | 0.1 | 0    | 7 | -3 | 1.16 | 45  | :puzzled
+  inspecting  | 0.4 | 0    | 0 | 3  | 0.88 | 60  | :puzzled
+  carrying_on | 0.7 | 0    | 0 | 3  | 1.02 | 10  | :pleased
+}
+
+pub fn catching(gait: Gait, topping: Topping, frame: Frame) -> Pose {
+  key = Catch.all[frame]
+  Pose {
+    place: plate_home + point(0, 5 * key.splat),
+    hop: key.hop,
+    lean: key.lean,
+    stretch: key.stretch * (1 - key.splat * topping.weight),
+    back_arm: key.arms * 0.7,
+    front_arm: key.arms,
+    splat: key.splat,
     effort: key.effort,
     mood: key.mood,
   }.with_bounce(gait, frame)

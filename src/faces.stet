@@ -11,17 +11,22 @@ const tears = rgb(0x62c3f0)
 const eye_gap = 12.0
 
 // An open eye looks toward a point, which is at most 1 away.
-type Eyes = open(Point) | wide(Point) | tearful | shut
+type Eyes = open(Point) | wide(Point) | tearful | shut | crossed | beaming
 
-type Mouth = grin | gasp | howl | wobble
+type Mouth = grin | gasp | howl | wobble | tongue | askew | smile
 
 // `frown` is how far the brows slope down toward the nose.
 table expression(mood: Mood) -> Expression {
-  :keen    => Expression { eyes: :open(point(1, 0)), frown: 2.5, mouth: :grin }
-  :alarmed => Expression { eyes: :wide(point(1, 0)), frown: -2.5, mouth: :gasp }
-  :wincing => Expression { eyes: :shut, frown: 3, mouth: :grin }
-  :wailing => Expression { eyes: :wide(point(0.8, -0.6)), frown: -3.5, mouth: :howl }
-  :bereft  => Expression { eyes: :tearful, frown: -3, mouth: :wobble }
+  :keen      => Expression { eyes: :open(point(1, 0)), frown: 2.5, mouth: :grin }
+  :alarmed   => Expression { eyes: :wide(point(1, 0)), frown: -2.5, mouth: :gasp }
+  :wincing   => Expression { eyes: :shut, frown: 3, mouth: :grin }
+  :wailing   => Expression { eyes: :wide(point(0.8, -0.6)), frown: -3.5, mouth: :howl }
+  :bereft    => Expression { eyes: :tearful, frown: -3, mouth: :wobble }
+  :wary      => Expression { eyes: :open(point(-1, -0.4)), frown: 0, mouth: :askew }
+  :dreading  => Expression { eyes: :wide(point(-0.7, -0.8)), frown: -3.5, mouth: :howl }
+  :flattened => Expression { eyes: :crossed, frown: 0, mouth: :tongue }
+  :puzzled   => Expression { eyes: :wide(point(0, -1)), frown: -1, mouth: :askew }
+  :pleased   => Expression { eyes: :beaming, frown: 0, mouth: :smile }
 }
 
 data Expression { eyes: Eyes, frown: F64, mouth: Mouth }
@@ -63,6 +68,10 @@ fn eye_of(eyes: Eyes, side: F64) -> Drawing {
       eye.add(eye_of(:open(point(0.4, -0.8)), side))
     }
     :shut => eye.line([point(5, -4), point(-4, 0), point(5, 4)], 2.8, ink)
+    :crossed => for slope in [-6.0, 6.0] {
+      eye.line([point(-3.5, -slope), point(3.5, slope)], 2.4, ink)
+    }
+    :beaming => eye.line(geometry.arc(point(0, 2), 4.5, 5, 180, 360), 2.8, ink)
   }
 
   eye
@@ -96,6 +105,12 @@ fn mouth(shape: Mouth, color: picture.Color) -> Drawing {
       mouth.line(teeth, 2, color)
       for x in [-2.5, 3.0] { mouth.line([point(x, -4), point(x, 4)], 1.2, color) }
     }
+    :tongue => {
+      mouth.blob(ellipse(point(2, 9), 3.5, 10), blush, 2.5)
+      mouth.line([point(-7, 0), point(8, 0)], 2.4, color)
+    }
+    :askew => mouth.flick([point(-6, 3), point(0, 1), point(6, 0)], 3.5, color)
+    :smile => mouth.fill(geometry.arc(point(0, -2), 8, 8, 0, 180), color)
     :gasp => mouth.fill(ellipse(point(0, 1), 4, 5), color)
     :howl => {
       mouth.fill(ellipse(point(0, 2), 8.5, 7), color)

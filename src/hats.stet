@@ -22,14 +22,19 @@ pub fn Piece.delay(self) -> Delay {
 
 // The piece on top of the rice, whose bounce has got as far as `time`.
 pub fn Piece.worn(self, pose: Pose, time: F64) -> Drawing {
-  place = pose.on_rice(point(0, -rice_height)) - point(0, 5 + 1.5 * wave(time - 0.2))
+  place =
+    pose.on_rice(point(0, -rice_height)) - point(0, 5 + 4 * pose.splat + 1.5 * wave(time - 0.2))
   tilt = pose.tip + pose.lean * 0.4 - 3
+  spread = point(1 + 0.28 * pose.splat, 1 - 0.22 * pose.splat)
   match self {
     :whole(topping) => {
-      flex = Flex { droop: 30 + 12 * wave(time - 0.1), ripple: 6, time }
-      draw_whole(topping, flex).placed(place, tilt)
+      droop = geometry.mix(30 + 12 * wave(time - 0.1), 14, pose.splat)
+      give = if topping == :omelette { point(1, 1) } else { spread }
+      draw_whole(topping, Flex { droop, ripple: 6, time })
+        .warped(spot => spot * give)
+        .placed(place, tilt)
     }
-    :egg(egg) => egg.draw().placed(place + egg.nest.rotate(direction(tilt)))
+    :egg(egg) => egg.draw().placed(place + (egg.nest * spread * spread).rotate(direction(tilt)))
   }
 }
 

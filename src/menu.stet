@@ -11,14 +11,15 @@ pub const plate_count = 4
 // A plate's place on the menu.
 pub type Plate = Int where 0 <= it < plate_count
 
-// `tumble` is how far it turns in each frame of a flight.
-pub table Topping | tumble: Degrees {
-  salmon          | 0
-  omelette        | 45
-  roe             | 0
-  prawn           | -45
-  octopus         | 0
-  mackerel        | 0
+// `tumble` is how far it turns in each frame of a flight, and `weight` is the share of its height
+// that the rice loses under it.
+pub table Topping | tumble: Degrees | weight: F64 {
+  salmon          | 0               | 0.58
+  omelette        | 45              | 0.7
+  roe             | 0               | 0.52
+  prawn           | -45             | 0.56
+  octopus         | 0               | 0.6
+  mackerel        | 0               | 0.64
 }
 
 const specials: List<Topping> = [:prawn, :octopus, :mackerel]

@@ -3,47 +3,83 @@ import ./acting { Pose }
 import ./commuter
 import ./drawing { Drawing }
 import ./effects
-import ./flight { Spot }
+import ./flight { Spot, catch_lag }
 import ./hats { Piece }
-import ./layout { Frame, frame_width }
-import ./menu { Menu, Topping }
+import ./layout { Frame, frame_width, frames_per_strip }
+import ./menu { Menu, Plate }
 import ./strips { Strip }
 import ./track
 
 pub fn frame(menu: Menu, strip: Strip, frame: Frame) -> Drawing {
   var scene = track.belt(frame_width, frame)
   if strip.act == :losing { scene.add(track.junction(track.junction_x(frame))) }
-  if strip.act is not :catching(_) {
-    scene.add(figure(menu, strip, frame))
-    scene.add(airborne(menu, strip, frame))
-  }
-
+  scene.add(figure(menu, strip, frame))
+  scene.add(airborne(menu, strip, frame))
   scene
 }
 
 fn pose_in(menu: Menu, strip: Strip, frame: Frame) -> Pose {
   gait = menu.commuters[strip.plate].gait
-  if strip.act == :losing { acting.losing(gait, frame) } else { acting.hurrying(gait, frame) }
+  match strip.act {
+    :hurrying => acting.hurrying(gait, frame)
+    :losing => acting.losing(gait, frame)
+    :catching(_) => acting.catching(gait, strip.topping(menu), frame)
+  }
 }
-
-fn topping_in(menu: Menu, strip: Strip) -> Topping { menu.commuters[strip.plate].topping }
 
 // Where a piece of the strip's topping is. If it's `elsewhere`, another plate is wearing it.
 type Sighting = worn | flying(Spot) | elsewhere
 
 fn sighting(menu: Menu, strip: Strip, piece: Piece, frame: Frame) -> Sighting {
-  if strip.act != :losing { return :worn }
-  match menu.throw(topping_in(menu, strip)).in_losing_strip(piece.delay(), frame) {
-    :on_thrower => :worn
-    :flying(spot) => :flying(spot)
-    :on_catcher => :elsewhere
+  throw = menu.throw(strip.topping(menu))
+  match strip.act {
+    :hurrying => :worn
+    :losing => match throw.in_losing_strip(piece.delay(), frame) {
+      :on_thrower => :worn
+      :flying(spot) => :flying(spot)
+      :on_catcher => :elsewhere
+    }
+    :catching(_) => match throw.in_catching_strip(piece.delay(), frame) {
+      :on_thrower => :elsewhere
+      :flying(spot) => :flying(spot)
+      :on_catcher => :worn
+    }
   }
+}
+
+// Whoever is catching it, a topping comes in at the height and tilt at which it went out.
+pub proof fn any_catcher_will_do(
+  menu: Menu,
+  thrower: Plate,
+  catcher: Plate,
+  piece: Piece,
+  frame: Frame,
+) {
+  require frame >= catch_lag
+
+  spec leaving = sighting(menu, Strip { plate: thrower, act: :losing }, piece, frame)
+  spec entering =
+    sighting(menu, Strip { plate: catcher, act: :catching(thrower) }, piece, frame - catch_lag)
+  claim leaving is :flying(out)
+    and entering is :flying(into)
+    and identical(into, Spot { ..out, x: out.x - frame_width })
+}
+
+// Every piece is worn when a losing strip starts, and when a catching strip ends.
+pub proof fn every_piece_lands(menu: Menu, thrower: Plate, catcher: Plate, piece: Piece) {
+  claim sighting(menu, Strip { plate: thrower, act: :losing }, piece, 0) == :worn
+  claim sighting(
+    menu,
+    Strip { plate: catcher, act: :catching(thrower) },
+    piece,
+    frames_per_strip - 1,
+  ) == :worn
 }
 
 // What's in the air, which may reach past the frame's edge.
 fn airborne(menu: Menu, strip: Strip, frame: Frame) -> Drawing {
   var air = Drawing {}
-  for piece in hats.pieces(menu, topping_in(menu, strip)) {
+  for piece in hats.pieces(menu, strip.topping(menu)) {
     if sighting(menu, strip, piece, frame) is :flying(spot) { air.add(piece.flying(spot)) }
   }
 
@@ -56,13 +92,15 @@ fn figure(menu: Menu, strip: Strip, frame: Frame) -> Drawing {
   pose = pose_in(menu, strip, frame)
   time = acting.rhythm(rider.gait, frame)
   var body = commuter.draw(rider, pose)
-  for piece in hats.pieces(menu, topping_in(menu, strip)) {
+  for piece in hats.pieces(menu, strip.topping(menu)) {
     if sighting(menu, strip, piece, frame) is :worn { body.add(piece.worn(pose, time)) }
   }
 
   var figure = effects.speed_lines(pose, time)
   figure.add(effects.swirl(pose))
+  figure.add(effects.burst(pose, rider.glaze))
   figure.add(body.shadowed())
   figure.add(effects.sparks(pose))
+  figure.add(effects.daze(pose, F64(frame) / 9))
   figure
 }

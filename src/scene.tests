@@ -1,9 +1,9 @@
-import ./layout { frame_height, frames_per_strip }
-import ./menu { Plate }
+import ./layout { Row, frame_height }
+import ./menu { Topping }
 import ./picture { Picture }
 import ./raster
 import ./roe
-import ./strips { Act }
+import ./strips { strip_in }
 
 // The farthest that any point of a drawing has moved. Both have to have the same strokes.
 fn farthest_move(before: Drawing, after: Drawing) -> F64 {
@@ -43,10 +43,9 @@ fn is_inside_frame(drawing: Drawing) -> Bool {
   })
 }
 
-test "the frame's edge never cuts a commuter" (seed: Int, plate: Plate, at: Frame) {
-  for act in [Act.hurrying, Act.losing] {
-    expect is_inside_frame(figure(Menu(seed), Strip { plate, act }, at))
-  }
+test "the frame's edge never cuts a commuter" (seed: Int, row: Row) {
+  menu = Menu(seed)
+  for at in 0..frames_per_strip { expect is_inside_frame(figure(menu, strip_in(row), at)) }
 }
 
 fn eggs_in(drawing: Drawing) -> Size { drawing.coats.count(coat => coat.color == roe.yolk) }

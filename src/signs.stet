@@ -23,10 +23,10 @@ pub fn title(menu: Menu) -> Drawing {
 
 pub fn label(menu: Menu, strip: Strip) -> Drawing {
   commuter = menu.commuters[strip.plate]
-  (deed, wearer) = match strip.act {
-    :hurrying => ("HURRIES IN", commuter)
-    :losing => ("LOSES THE", commuter)
-    :catching(thrower) => ("FLATTENED BY", menu.commuters[thrower])
+  deed = match strip.act {
+    :hurrying => "HURRIES IN"
+    :losing => "LOSES THE"
+    :catching(_) => "FLATTENED BY"
   }
 
   var sign = lettering.plain("THE", 13, palette.cream).placed(point(0, -66))
@@ -34,7 +34,7 @@ pub fn label(menu: Menu, strip: Strip) -> Drawing {
   sign.flick([point(-72, 3), point(-10, -2), point(72, -1)], 7, commuter.glaze)
   sign.add(lettering.plain(deed, 13, palette.cream).placed(point(0, 24)))
   sign.add(
-    lettering.plain(wearer.topping.name.upper_ascii(), 19, palette.gold).placed(point(0, 55))
+    lettering.plain(strip.topping(menu).name.upper_ascii(), 19, palette.gold).placed(point(0, 55))
   )
   sign.placed(point(frame_width, frame_height) / 2)
 }

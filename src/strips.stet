@@ -1,11 +1,16 @@
 // Which strip each row of the sheet holds.
 import ./layout { Row, strip_count }
-import ./menu { Plate, plate_count }
+import ./menu { Menu, Plate, Topping, plate_count }
 
 // `catching` names the plate whose topping is coming.
 pub type Act = hurrying | losing | catching(Plate)
 
 pub data Strip { plate: Plate, act: Act }
+
+// The one topping that's seen in the strip.
+pub fn Strip.topping(self, menu: Menu) -> Topping {
+  menu.commuters[if @act is :catching(thrower) { thrower } else { @plate }].topping
+}
 
 const strips_per_plate = plate_count + 1
 
