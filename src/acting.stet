@@ -83,9 +83,9 @@ table Swerve | effort: F64 | back: F64 | tip: F64 | spin: F64 | lean: F64 | stre
   grabbing  | 0   | 18 | 0   | 185 | 30  | 1.12 | 55  | :wailing
   swinging  | 0   | 12 | -13 | 240 | 6   | 1.05 | 65  | :wailing
   rejoining | 0   | 4  | -11 | 290 | -16 | 0.9  | 20  | :wailing
-  wobbling  | 0.1 | 0  | 4   | 325 | 8   | 1.06 | -10 | :bereft
-  staring   | 0.3 | 0  | -2  | 348 | -4  | 0.96 | -40 | :bereft
-  resuming  | 0.6 | 0  | 0   | 358 | 2   | 0.96 | -30 | :bereft
+  wobbling  | 0.2 | 0  | 4   | 330 | 8   | 1.06 | -10 | :bereft
+  staring   | 0.6 | 0  | -2  | 352 | -4  | 0.96 | -40 | :bereft
+  resuming  | 1   | 0  | 0   | 360 | 0   | 1    | 0   | :bereft
 }
 
 pub fn losing(gait: Gait, frame: Frame) -> Pose {
@@ -107,7 +107,7 @@ pub fn losing(gait: Gait, frame: Frame) -> Pose {
 // A catching strip, frame by frame. The topping lands in `struck`.
 table Catch | effort: F64 | splat: F64 | hop: F64 | lean: F64 | stretch: F64 | arms: F64
     | mood: Mood {
-  bald        | 0.9 | 0    | 0 | 0  | 1    | -30 | :bereft
+  bald        | 1   | 0    | 0 | 0  | 1    | 0   | :bereft
   listening   | 0.7 | 0    | 0 | 0  | 1    | -10 | :wary
   glancing    | 0.4 | 0    | 0 | -6 | 1.04 | 0   | :wary
   gaping      | 0.1 | 0    | 0 | 6  | 1.05 | 35  | :dreading
@@ -117,8 +117,8 @@ table Catch | effort: F64 | splat: F64 | hop: F64 | lean: F64 | stretch: F64 | a
   pancaked    | 0   | 0.9  | 0 | 4  | 1    | 0   | :flattened
   peeling     | 0   | 0.65 | 0 | -5 | 1    | -8  | :flattened
   springing   | 0.1 | 0    | 7 | -3 | 1.16 | 45  | :puzzled
-  inspecting  | 0.4 | 0    | 0 | 3  | 0.88 | 60  | :puzzled
-  carrying_on | 0.7 | 0    | 0 | 3  | 1.02 | 10  | :pleased
+  inspecting  | 0.5 | 0    | 0 | 3  | 0.88 | 60  | :puzzled
+  carrying_on | 1   | 0    | 0 | 0  | 1    | 0   | :pleased
 }
 
 pub fn catching(gait: Gait, topping: Topping, frame: Frame) -> Pose {
@@ -137,7 +137,7 @@ pub fn catching(gait: Gait, topping: Topping, frame: Frame) -> Pose {
 }
 
 // Mixes in as much of the hurrying loop as the pose's effort asks for, so that a strip can ease out
-// of the loop and back into it.
+// of the loop and back into it. Every strip begins and ends at full effort, which is why they join.
 fn Pose.with_bounce(self, gait: Gait, frame: Frame) -> Pose {
   bounce = hurrying(gait, frame)
   Pose {

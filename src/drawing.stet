@@ -89,7 +89,7 @@ pub fn Drawing.scaled(self, factor: F64) -> Drawing {
 }
 
 // The drawing over its own drop shadow, which falls down and to the right.
-pub fn Drawing.shadowed(self, depth: F64 = 4) -> Drawing {
+pub fn Drawing.shadowed(take self, depth: F64 = 4) -> Drawing {
   shapes = @placed(point(depth, depth)).coats.flat_map(coat => coat.shapes)
   Drawing { coats: [Coat { shapes, color: palette.shadow, opacity: shadow_opacity }] + @coats }
 }

@@ -17,7 +17,7 @@ pub type Stage = Int where 0 <= it < stage_count
 // For how many frames an egg hangs in the air before it follows the others.
 pub type Delay = Int where 0 <= it <= 3
 
-pub type Rise = Int where 22 <= it <= 28
+pub type Rise = Int where 18 <= it <= 24
 pub type Degrees = Int where -45 <= it <= 45
 
 // `rise` and `tilt` are reached in mid-flight, and `tumble` is how far it turns in each frame.

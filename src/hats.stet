@@ -44,8 +44,12 @@ pub fn Piece.flying(self, spot: Spot) -> Drawing {
   tilt = F64(spot.tilt)
   match self {
     :whole(topping) => {
+      flex = flex_in_flight(topping, spot.stage)
+
+      // A curled topping turns about its center of gravity, which is inside the curl.
+      balanced = draw_whole(topping, flex).placed(point(0, -0.16 * flex.droop))
       var piece = streaks(48, [-9, 6]).placed(place)
-      piece.add(draw_whole(topping, flex_in_flight(topping, spot.stage)).placed(place, tilt))
+      piece.add(balanced.placed(place, tilt))
       piece
     }
     :egg(egg) => {

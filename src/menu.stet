@@ -71,7 +71,7 @@ pub fn Menu.new(seed: Int) -> Menu {
       topping: toppings[plate],
     }),
     eggs: roe.lay(edit rng),
-    rise: rng.between(22, 28),
+    rise: rng.between(18, 24),
     tilt: rng.between(-14, 14),
   }
 }

@@ -31,7 +31,7 @@ pub fn lay(edit rng: random.Rng) -> List<Egg> {
     eggs.push(Egg { nest, scatter: spots[rank], is_late: false })
   }
 
-  eggs + [Egg { nest: late, scatter: point(8, -8), is_late: true }]
+  eggs + [Egg { nest: late, scatter: point(14, -8), is_late: true }]
 }
 
 // Spots that are spread like a sunflower's seeds, from left to right.

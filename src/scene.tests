@@ -1,9 +1,14 @@
 import ./layout { Row, frame_height }
 import ./menu { Topping }
-import ./picture { Picture }
+import ./picture { Color, Picture }
 import ./raster
 import ./roe
 import ./strips { strip_in }
+
+const gray = picture.rgb(0x808080)
+
+// Picks one of the three plates that aren't the thrower.
+type Other = Int where 1 <= it <= 3
 
 // The farthest that any point of a drawing has moved. Both have to have the same strokes.
 fn farthest_move(before: Drawing, after: Drawing) -> F64 {
@@ -30,16 +35,16 @@ test "a losing strip starts just as a hurrying loop does" (seed: Int, plate: Pla
     == painted(frame(menu, Strip { plate, act: :hurrying }, 0)).rows
 }
 
-fn painted(drawing: Drawing) -> Picture {
-  var canvas = Picture(frame_width, frame_height, picture.rgb(0x808080))
+fn painted(drawing: Drawing, width: Size = frame_width, board: Color = gray) -> Picture {
+  var canvas = Picture(width, frame_height, board)
   drawing.paint_on(edit canvas)
   canvas
 }
 
-fn is_inside_frame(drawing: Drawing) -> Bool {
+fn is_inside_frame(drawing: Drawing, left: F64 = 0) -> Bool {
   nibs(drawing).all(nib => {
     (center, reach) = (nib.center, nib.radius)
-    reach <= center.x <= frame_width - reach and reach <= center.y <= frame_height - reach
+    left + reach <= center.x <= frame_width - reach and reach <= center.y <= frame_height - reach
   })
 }
 
@@ -62,4 +67,104 @@ test "the eggs leave together, apart from the late one" (seed: Int) {
   expect eggs_in(airborne(menu, strip, 5)) == menu.eggs.size
   yolks = airborne(menu, strip, 10).coats.filter(coat => coat.color == roe.yolk)
   expect nibs(Drawing { coats: yolks }).count(nib => nib.center.x < frame_width - 8) == 1
+}
+
+// This is why nothing is lost between the strips, or appears from nowhere.
+test "a topping only crosses the shared edge, and only while both strips play" (
+  seed: Int,
+  thrower: Plate,
+) {
+  menu = Menu(seed)
+  losing = Strip { plate: thrower, act: :losing }
+  catching = Strip { plate: (thrower + 1) % 4, act: :catching(thrower) }
+  for at in 0..catch_lag {
+    expect is_inside_frame(airborne(menu, losing, at))
+    expect is_inside_frame(airborne(menu, catching, at), left: -frame_width)
+    expect is_inside_frame(airborne(menu, catching, at + catch_lag))
+  }
+}
+
+test "the two frames, side by side, show one whole topping" (
+  seed: Int,
+  thrower: Plate,
+  other: Other,
+  at: Frame,
+) {
+  menu = Menu(seed)
+  catcher = (thrower + other) % 4
+  moment = at % catch_lag
+  losing = Strip { plate: thrower, act: :losing }
+  left = painted(frame(menu, losing, moment + catch_lag))
+  right = painted(frame(menu, Strip { plate: catcher, act: :catching(thrower) }, moment))
+
+  // Where the topping is opaque, it looks the same on black as on white.
+  whole = airborne(menu, losing, moment + catch_lag)
+  on_black = painted(whole, 2 * frame_width, picture.rgb(0))
+  on_white = painted(whole, 2 * frame_width, picture.rgb(0xffffff))
+  var compared = 0
+  for y, pixels in on_black.rows {
+    for x, expected in pixels {
+      if expected != on_white.rows[y][x] { continue }
+      shown = if x < frame_width { left.rows[y][x] } else { right.rows[y][x - frame_width] }
+      expect is_same_paint(shown, expected)
+      compared += 1
+    }
+  }
+
+  expect compared > 1000
+}
+
+// The two frames work from different origins, so a blend may round the other way.
+fn is_same_paint(a: Color, b: Color) -> Bool {
+  [(a.red, b.red), (a.green, b.green), (a.blue, b.blue)].all(((x, y)) => (Int(x) - y).abs() <= 1)
+}
+
+// Counts eggs as a person would, by the patches of yolk that can be seen.
+fn visible_eggs(canvas: Picture) -> Int {
+  var unseen = Set<(Int, Int)>(), eggs = 0
+  for y, row in canvas.rows {
+    for x, color in row {
+      if color == roe.yolk { unseen.add((x, y)) }
+    }
+  }
+
+  for start in unseen.keys() {
+    var to_visit: List<(Int, Int)> = [start], area = 0
+    while to_visit.pop() is some((x, y)) {
+      if not unseen.has((x, y)) { continue }
+      _ = unseen.swap_remove((x, y))
+      area += 1
+      to_visit.extend([(x - 1, y), (x + 1, y), (x, y - 1), (x, y + 1)])
+    }
+
+    if area >= 10 { eggs += 1 }
+  }
+
+  eggs
+}
+
+test "as many eggs can be seen on the catcher as were on the thrower" (seed: Int, other: Other) {
+  menu = Menu(seed)
+  thrower = plate_with(menu, :roe)
+  catching = Strip { plate: (thrower + other) % 4, act: :catching(thrower) }
+  before = visible_eggs(painted(frame(menu, Strip { plate: thrower, act: :losing }, 0)))
+  expect before == menu.eggs.size
+  expect visible_eggs(painted(frame(menu, catching, frames_per_strip - 1))) == before
+  for at in 0..frames_per_strip { expect eggs_in(frame(menu, catching, at)) == before }
+}
+
+// Seed 9 once threw its salmon through the top of the frame.
+test "the highest and steepest throws stay below the top of the frame" {
+  var menu = Menu { ..Menu(9), rise: 24, tilt: each(-14, 0, 14) }
+  menu.commuters[0].topping = each(Topping.all)
+  for at in 0..catch_lag {
+    flying = airborne(menu, Strip { plate: 1, act: :catching(0) }, at)
+    expect is_inside_frame(flying, left: -frame_width)
+  }
+}
+
+// Seed 17's once began its streaks in the strip before, which had ended.
+test "the late egg is wholly in the catching strip once the losing strip ends" {
+  menu = Menu(17)
+  expect is_inside_frame(airborne(menu, Strip { plate: 0, act: :catching(3) }, catch_lag))
 }

@@ -17,3 +17,19 @@ test "every name and topping fits on a label" {
   menu.commuters[1].topping = each(Topping.all)
   expect has_clean_border(paint_panel(menu, :label(2)), menu.board)
 }
+
+test "the sheet holds each panel as it was painted alone, with bare gutters between" {
+  set_time_limit(120s)
+  menu = Menu(7)
+  var sheet = paint(menu)
+  for panel in layout.all_panels() {
+    area = panel.area()
+    for y, row in paint_panel(menu, panel).rows {
+      expect sheet.rows[area.top + y][area.left..area.left + area.width] == row
+    }
+
+    sheet.paste(Picture(area.width, area.height, palette.ink), area)
+  }
+
+  expect sheet.rows.all(row => row.all(color => color == palette.ink))
+}
