@@ -38,6 +38,7 @@ pub data Commuter { persona: Persona, glaze: Color, gait: Gait, topping: Topping
 pub data Menu {
   seed: Int,
   board: Color,
+  special: Topping,
   commuters: [Commuter; plate_count],
   eggs: List<roe.Egg>,
   rise: Rise,
@@ -57,13 +58,15 @@ const glazes = [
 
 pub fn Menu.new(seed: Int) -> Menu {
   var rng = random.new(seed)
-  var toppings: List<Topping> = [:salmon, :omelette, :roe, specials[rng.below(specials.size)]]
+  special = specials[rng.below(specials.size)]
+  var toppings: List<Topping> = [:salmon, :omelette, :roe, special]
   rng.shuffle(edit toppings)
   personas = rng.sample(Persona.all, plate_count)
   colors = rng.sample(glazes, plate_count)
   Menu {
     seed,
     board: boards[rng.below(boards.size)],
+    special,
     commuters: arrays.filled_by(plate => Commuter {
       persona: personas[plate],
       glaze: colors[plate],
@@ -74,6 +77,10 @@ pub fn Menu.new(seed: Int) -> Menu {
     rise: rng.between(18, 24),
     tilt: rng.between(-14, 14),
   }
+}
+
+pub fn Menu.plate_with(self, topping: Topping) -> Plate {
+  @commuters.find_where(commuter => commuter.topping == topping) else panic("it's not on the menu")
 }
 
 // A throw depends on the topping, and not on who loses it or who catches it.

@@ -77,7 +77,7 @@ pub proof fn every_piece_lands(menu: Menu, thrower: Plate, catcher: Plate, piece
 }
 
 // What's in the air, which may reach past the frame's edge.
-fn airborne(menu: Menu, strip: Strip, frame: Frame) -> Drawing {
+pub fn airborne(menu: Menu, strip: Strip, frame: Frame) -> Drawing {
   var air = Drawing {}
   for piece in hats.pieces(menu, strip.topping(menu)) {
     if sighting(menu, strip, piece, frame) is :flying(spot) { air.add(piece.flying(spot)) }
@@ -87,7 +87,7 @@ fn airborne(menu: Menu, strip: Strip, frame: Frame) -> Drawing {
 }
 
 // The commuter and what it's wearing, which never leave the frame.
-fn figure(menu: Menu, strip: Strip, frame: Frame) -> Drawing {
+pub fn figure(menu: Menu, strip: Strip, frame: Frame) -> Drawing {
   rider = menu.commuters[strip.plate]
   pose = pose_in(menu, strip, frame)
   time = acting.rhythm(rider.gait, frame)

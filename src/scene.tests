@@ -55,13 +55,9 @@ test "the frame's edge never cuts a commuter" (seed: Int, row: Row) {
 
 fn eggs_in(drawing: Drawing) -> Size { drawing.coats.count(coat => coat.color == roe.yolk) }
 
-fn plate_with(menu: Menu, topping: Topping) -> Plate {
-  menu.commuters.find_where(commuter => commuter.topping == topping) else panic("it's on the menu")
-}
-
 test "the eggs leave together, apart from the late one" (seed: Int) {
   menu = Menu(seed)
-  strip = Strip { plate: plate_with(menu, :roe), act: :losing }
+  strip = Strip { plate: menu.plate_with(:roe), act: :losing }
   expect eggs_in(figure(menu, strip, 4)) == menu.eggs.size
   expect eggs_in(figure(menu, strip, 5)) == 0
   expect eggs_in(airborne(menu, strip, 5)) == menu.eggs.size
@@ -145,7 +141,7 @@ fn visible_eggs(canvas: Picture) -> Int {
 
 test "as many eggs can be seen on the catcher as were on the thrower" (seed: Int, other: Other) {
   menu = Menu(seed)
-  thrower = plate_with(menu, :roe)
+  thrower = menu.plate_with(:roe)
   catching = Strip { plate: (thrower + other) % 4, act: :catching(thrower) }
   before = visible_eggs(painted(frame(menu, Strip { plate: thrower, act: :losing }, 0)))
   expect before == menu.eggs.size

@@ -5,6 +5,7 @@ import ./layout { Panel }
 import ./menu { Menu }
 import ./palette
 import ./picture { Picture }
+import ./pileup
 import ./scene
 import ./signs
 import ./strips { strip_in }
@@ -27,6 +28,6 @@ fn draw_panel(menu: Menu, panel: Panel) -> Drawing {
     :title => signs.title(menu)
     :label(row) => signs.label(menu, strip_in(row))
     :frame(row, frame) => scene.frame(menu, strip_in(row), frame)
-    :pileup => Drawing {}
+    :pileup => pileup.draw(menu)
   }
 }
