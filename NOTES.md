@@ -3,8 +3,9 @@
 ## Open questions
 - **How endless is the rush hour?** SPEC.md gives each plate one strip for hurrying and one for
   losing, both in its own topping, so a plate that has caught somebody else's has no strip to go on
-  with. The sheet has exactly the strips that SPEC.md lists, and the rush hour goes on because new
-  plates keep arriving.
+  with. A sheet has exactly the strips that SPEC.md lists, and one sheet's rush hour goes on because
+  new plates keep arriving. For one plate to go on swapping forever, `--swaps` paints the sheets on
+  which the plates start in each other's toppings.
 
 ## Rules that must always hold
 1. A topping that flies out of one strip enters any catching strip at the same height and tilt.

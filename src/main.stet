@@ -1,15 +1,16 @@
 import cli
 import io
-import ./menu { Menu }
+import ./menu { Menu, Swaps }
 import ./sheet
 
 // Paints a PPM sprite sheet of sushi that take a conveyor junction too fast.
 data Options {
-  seed: Int,       // any whole number, which picks the menu and the commuters
-  out: cli.File?,  // save the sheet here instead of printing it
+  seed: Int,         // any whole number, which picks the menu and the commuters
+  swaps: Swaps = 0,  // start with every topping passed N plates along
+  out: cli.File?,    // save the sheet here instead of printing it
 }
 
-Options is cli.Cli { seed as "SEED", out as "-o --out FILE" }
+Options is cli.Cli { seed as "SEED", swaps as "--swaps N", out as "-o --out FILE" }
 
 fn main() -> u8 {
   options = cli.read<Options>("wrong-fish") catch e { return cli.report(e) }
@@ -19,7 +20,7 @@ fn main() -> u8 {
     )
   }
 
-  file = sheet.paint(Menu(options.seed)).ppm()
+  file = sheet.paint(Menu(options.seed).swapped(options.swaps)).ppm()
   io.save_or_print(options.out?.path(), add => add(file)) catch e {
     return io.report(1, "wrong-fish: {e}")
   }

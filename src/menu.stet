@@ -79,6 +79,18 @@ pub fn Menu.new(seed: Int) -> Menu {
   }
 }
 
+pub type Swaps = Int where 0 <= it < plate_count
+
+// The same commuters, after each has passed its topping to the next plate `swaps` times.
+pub fn Menu.swapped(self, swaps: Swaps) -> Menu {
+  commuters: [Commuter; plate_count] = arrays.filled_by(plate => Commuter {
+    ..@commuters[plate],
+    topping: @commuters[(plate + plate_count - swaps) % plate_count].topping,
+  })
+
+  Menu { ..self, commuters }
+}
+
 pub fn Menu.plate_with(self, topping: Topping) -> Plate {
   @commuters.find_where(commuter => commuter.topping == topping) else panic("it's not on the menu")
 }

@@ -15,3 +15,10 @@ test "every topping and persona turns up" {
   expect Set.of(commuters.map(commuter => commuter.topping)).size == Topping.all.size
   expect Set.of(commuters.map(commuter => commuter.persona)).size == Persona.all.size
 }
+
+test "a swap passes each topping to the next plate" (seed: Int) {
+  menu = Menu(seed)
+  [a, b, c, d] = menu.commuters.map(commuter => commuter.topping) else panic("there are four")
+  expect menu.swapped(1).commuters.map(commuter => commuter.topping) == [d, a, b, c]
+  expect menu.swapped(0) == menu
+}

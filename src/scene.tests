@@ -1,3 +1,4 @@
+import ./geometry
 import ./layout { Row, frame_height }
 import ./menu { Topping }
 import ./picture { Color, Picture }
@@ -163,4 +164,22 @@ test "the highest and steepest throws stay below the top of the frame" {
 test "the late egg is wholly in the catching strip once the losing strip ends" {
   menu = Menu(17)
   expect is_inside_frame(airborne(menu, Strip { plate: 0, act: :catching(3) }, catch_lag))
+}
+
+test "a catch ends on a swapped sheet's hurrying loop, apart from the smile" (
+  seed: Int,
+  thrower: Plate,
+  other: Other,
+) {
+  menu = Menu(seed)
+  (plate, last) = ((thrower + other) % 4, frames_per_strip - 1)
+  caught = painted(frame(menu, Strip { plate, act: :catching(thrower) }, last))
+  hurrying = painted(frame(menu.swapped(other), Strip { plate, act: :hurrying }, last))
+  nose = acting.hurrying(menu.commuters[plate].gait, last).on_rice(geometry.point(5, -23))
+  for y, row in caught.rows {
+    for x, color in row {
+      is_on_face = (F64(x) - nose.x).abs() < 28 and (F64(y) - nose.y).abs() < 22
+      expect is_on_face or is_same_paint(color, hurrying.rows[y][x])
+    }
+  }
 }

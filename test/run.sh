@@ -25,6 +25,10 @@ expect_exit 2 "$PROGRAM"
 expect_exit 2 "$PROGRAM" tuna
 expect_exit 2 "$PROGRAM" 9223372036854775808
 
+expect_exit 0 "$PROGRAM" 7 --swaps 3
+if cmp -s out saved.ppm; then exit 1; fi
+expect_exit 2 "$PROGRAM" 7 --swaps 4
+
 expect_exit 1 "$PROGRAM" 7 --out missing/sheet.ppm
 grep -q 'no such file or folder' err
 
