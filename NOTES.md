@@ -15,3 +15,9 @@
 5. Each plate has a strip for hurrying, one for losing its topping, and one for being flattened by
    each of the others' toppings.
 6. The same seed always gives the same sheet.
+
+## Other rules
+- Frames are opaque, since PPM has no transparency. Each has its own stretch of belt on a flat board.
+- Exactly one egg is late. It's the one with eyes, and it lands three frames after the others.
+- The sheet isn't printed to a terminal. That, or a bad argument, exits with 2, and a sheet that
+  can't be written exits with 1.
