@@ -1,5 +1,4 @@
 // Everything that the seed decides.
-import arrays
 import random
 import ./flight { Degrees, Rise, Throw }
 import ./layout { Frame, frames_per_strip }
@@ -34,12 +33,13 @@ pub type Bounces = Int where 2 <= it <= 3
 pub data Gait { bounces: Bounces, head_start: Frame, spring: F64, stoop: F64 }
 
 pub data Commuter { persona: Persona, glaze: Color, gait: Gait, topping: Topping }
+pub type Commuters = List<Commuter> where it.size == plate_count
 
 pub data Menu {
   seed: Int,
   board: Color,
   special: Topping,
-  commuters: [Commuter; plate_count],
+  commuters: Commuters,
   eggs: List<roe.Egg>,
   rise: Rise,
   tilt: Degrees,
@@ -67,7 +67,7 @@ pub fn Menu.new(seed: Int) -> Menu {
     seed,
     board: boards[rng.below(boards.size)],
     special,
-    commuters: arrays.filled_by(plate => Commuter {
+    commuters: List.filled_by(plate_count, plate => Commuter {
       persona: personas[plate],
       glaze: colors[plate],
       gait: pick_gait(edit rng),
@@ -83,7 +83,7 @@ pub type Swaps = Int where 0 <= it < plate_count
 
 // The same commuters, after each has passed its topping to the next plate `swaps` times.
 pub fn Menu.swapped(self, swaps: Swaps) -> Menu {
-  commuters: [Commuter; plate_count] = arrays.filled_by(plate => Commuter {
+  commuters = List.filled_by(plate_count, plate => Commuter {
     ..@commuters[plate],
     topping: @commuters[(plate + plate_count - swaps) % plate_count].topping,
   })

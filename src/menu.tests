@@ -11,7 +11,7 @@ test "no two commuters look alike" (seed: Int) {
 }
 
 test "every topping and persona turns up" {
-  commuters = List.filled_by(30, seed => Menu(seed)).flat_map(menu => copy menu.commuters[..])
+  commuters = List.filled_by(30, seed => Menu(seed)).flat_map(menu => menu.commuters)
   expect Set.of(commuters.map(commuter => commuter.topping)).size == Topping.all.size
   expect Set.of(commuters.map(commuter => commuter.persona)).size == Persona.all.size
 }
