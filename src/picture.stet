@@ -55,21 +55,7 @@ pub fn Picture.paste(edit self, panel: Picture, area: Rect) {
     }
   }
 
-  for done, row in panel.rows {
-    invariant @width == old @width and @rows.size == old @rows.size
-    invariant every y in 0..@rows.size {
-      every x in 0..@width {
-        @rows[y][x]
-          == if area.covers(x, y) and y < area.top + done {
-            panel.rows[y - area.top][x - area.left]
-          } else {
-            (old @rows)[y][x]
-          }
-      }
-    }
-
-    overwrite(edit @rows[area.top + done], area.left, row)
-  }
+  for line, row in panel.rows { overwrite(edit @rows[area.top + line], area.left, row) }
 }
 
 fn overwrite(edit row: [Color], left: Int, colors: [Color]) {

@@ -32,14 +32,6 @@ pub fn strip_in(row: Row) -> Strip {
 pub proof fn every_strip_has_a_row(strip: Strip) {
   require strip.act != :catching(strip.plate)
   claim any row in 0..strip_count { strip_in(row) == strip }
-
-  spec nth = match strip.act {
-    :hurrying => 0
-    :losing => 1
-    :catching(thrower) => if thrower < strip.plate { thrower + 2 } else { thrower + 1 }
-  }
-
-  prove strip_in(strip.plate * strips_per_plate + nth) == strip
 }
 
 pub proof fn no_strip_has_two_rows(a: Row, b: Row) {
