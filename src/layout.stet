@@ -55,6 +55,8 @@ pub proof fn panels_never_overlap(a: Panel, b: Panel, x: Int, y: Int) {
 }
 
 pub fn all_panels() -> List<Panel> {
+  claim every panel: Panel { result.has(panel) }
+
   var panels: List<Panel> = [:title]
   for row in 0..strip_count {
     panels.push(:label(row))

@@ -35,6 +35,15 @@ pub fn Picture.new(width: Size, height: Size, color: Color) -> Picture {
 
 pub fn Picture.height(self) -> Size { @rows.size }
 
+// Whether `part` is in this picture, pixel for pixel, with its corner at `left` and `top`.
+pub spec fn Picture.shows(self, part: Picture, left: Int, top: Int) -> Bool {
+  0 <= left <= @width - part.width
+    and 0 <= top <= @rows.size - part.rows.size
+    and every y in 0..part.rows.size {
+      every x in 0..part.width { @rows[top + y][left + x] == part.rows[y][x] }
+    }
+}
+
 pub fn Picture.blend(edit self, x: Int, y: Int, color: Color, opacity: F64) {
   @rows[y][x] = @rows[y][x].mix(color, opacity)
 }
@@ -69,6 +78,10 @@ fn overwrite(edit row: [Color], left: Int, colors: [Color]) {
 
 // The picture as a binary (P6) PPM file.
 pub fn Picture.ppm(self) -> List<u8> {
+  claim result
+    == "P6\n{@width} {@rows.size}\n255\n".bytes
+      + @rows.flat_map(row => row.flat_map(color => [color.red, color.green, color.blue]))
+
   var file = concat(["P6\n{@width} {@height()}\n255\n"])
   for row in @rows {
     for color in row { file.extend([color.red, color.green, color.blue]) }

@@ -1,12 +1,10 @@
 import ./geometry
+import ./helpers { is_same_paint, nibs, painted }
 import ./layout { Row, frame_height }
 import ./menu { Topping }
-import ./picture { Color, Picture }
-import ./raster
+import ./picture { Picture }
 import ./roe
 import ./strips { strip_in }
-
-const gray = picture.rgb(0x808080)
 
 // Picks one of the three plates that aren't the thrower.
 type Other = Int where 1 <= it <= 3
@@ -16,10 +14,6 @@ fn farthest_move(before: Drawing, after: Drawing) -> F64 {
   (from, to) = (nibs(before), nibs(after))
   expect from.size == to.size
   List.filled_by(from.size, at => (to[at].center - from[at].center).length()).max() else 0
-}
-
-fn nibs(drawing: Drawing) -> List<raster.Nib> {
-  drawing.coats.flat_map(coat => coat.shapes.flat_map(shape => shape.nibs()))
 }
 
 test "a hurrying loop's join is no bigger a step than its others" (seed: Int, plate: Plate) {
@@ -34,12 +28,6 @@ test "a losing strip starts just as a hurrying loop does" (seed: Int, plate: Pla
   menu = Menu(seed)
   expect painted(frame(menu, Strip { plate, act: :losing }, 0)).rows
     == painted(frame(menu, Strip { plate, act: :hurrying }, 0)).rows
-}
-
-fn painted(drawing: Drawing, width: Size = frame_width, board: Color = gray) -> Picture {
-  var canvas = Picture(width, frame_height, board)
-  drawing.paint_on(edit canvas)
-  canvas
 }
 
 fn is_inside_frame(drawing: Drawing, left: F64 = 0) -> Bool {
@@ -109,11 +97,6 @@ test "the two frames, side by side, show one whole topping" (
   }
 
   expect compared > 1000
-}
-
-// The two frames work from different origins, so a blend may round the other way.
-fn is_same_paint(a: Color, b: Color) -> Bool {
-  [(a.red, b.red), (a.green, b.green), (a.blue, b.blue)].all(((x, y)) => (Int(x) - y).abs() <= 1)
 }
 
 // Counts eggs as a person would, by the patches of yolk that can be seen.

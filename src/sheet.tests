@@ -1,3 +1,5 @@
+import ./helpers { painted }
+import ./layout { Frame, Row }
 import ./menu { Persona, Topping }
 
 fn has_clean_border(canvas: Picture, board: picture.Color) -> Bool {
@@ -32,4 +34,14 @@ test "the sheet holds each panel as it was painted alone, with bare gutters betw
   }
 
   expect sheet.rows.all(row => row.all(color => color == palette.ink))
+}
+
+test "a frame's panel is that frame of the row's strip, painted on the board" (
+  seed: Int,
+  row: Row,
+  frame: Frame,
+) {
+  menu = Menu(seed)
+  expect paint_panel(menu, :frame(row, frame)).rows
+    == painted(scene.frame(menu, strip_in(row), frame), board: menu.board).rows
 }
