@@ -13,6 +13,13 @@ data Options {
 Options is cli.Cli { seed as "SEED", swaps as "--swaps N", out as "-o --out FILE" }
 
 fn main() -> u8 {
+  // The seed and the swaps are all that decide what's painted.
+  claim before sheet.paint(menu) {
+    any cli.read<Options>(_, _, _, _, _) returned asked {
+      identical(menu, Menu(asked.seed).swapped(asked.swaps))
+    }
+  }
+
   options = cli.read<Options>("wrong-fish") catch e { return cli.report(e) }
   if options.out is none and Terminal.is_terminal(:output) {
     return cli.report(

@@ -83,6 +83,16 @@ pub type Swaps = Int where 0 <= it < plate_count
 
 // The same commuters, after each has passed its topping to the next plate `swaps` times.
 pub fn Menu.swapped(self, swaps: Swaps) -> Menu {
+  claim every plate in 0..plate_count {
+    result.commuters[(plate + swaps) % plate_count].topping == @commuters[plate].topping
+  }
+
+  // Only the toppings move, so a plate can go on from one sheet to the other.
+  claim identical(self, Menu { ..result, commuters: @commuters })
+  claim every plate, before in @commuters {
+    identical(before, Commuter { ..result.commuters[plate], topping: before.topping })
+  }
+
   commuters = List.filled_by(plate_count, plate => Commuter {
     ..@commuters[plate],
     topping: @commuters[(plate + plate_count - swaps) % plate_count].topping,

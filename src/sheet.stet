@@ -10,7 +10,7 @@ import ./scene
 import ./signs
 import ./strips { strip_in }
 
-pub fn paint(menu: Menu) -> Picture {
+pub fn paint(menu: Menu) -> Picture uses nothing {
   claim result.width == 2608 and result.rows.size == 4096
 
   // Each panel is just as it was painted alone, so it has none of a neighbor's paint.
