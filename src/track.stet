@@ -1,7 +1,8 @@
 // The conveyor. The view follows the plate, so the track slides by to the left.
 import ./drawing { Drawing }
+import ./flight { catch_lag }
 import ./geometry { Point, point, wave }
-import ./layout { Frame, frames_per_strip }
+import ./layout { Frame, frame_width, frames_per_strip }
 import ./palette
 import ./picture { rgb }
 
@@ -54,6 +55,20 @@ const siding_reach = 22.0
 // Where the junction begins in a frame of a losing strip. It's just out of sight in the first, and
 // has gone by the time that the next strip starts.
 pub fn junction_x(frame: Frame) -> F64 { junction_length - F64(frame * speed) }
+
+// The junction is fixed to the belt, so it slides as far in a frame as the slats do.
+pub proof fn junction_keeps_pace(frame: Frame) {
+  require frame < frames_per_strip - 1
+  claim junction_x(frame + 1) == junction_x(frame) - speed
+}
+
+// The plate ahead is a frame's width to the right, and its strips start earlier. The two plates see
+// the same slats and the same junction.
+pub proof fn neighbors_share_a_track(frame: Frame) {
+  require frame + catch_lag < frames_per_strip
+  claim slide(frame + catch_lag) == (slide(frame) + frame_width) % slat_spacing
+  claim junction_x(frame + catch_lag) == junction_x(frame) - frame_width
+}
 
 // How far the siding is from the straight belt, `along` pixels after the junction begins.
 pub fn siding_offset(along: F64) -> F64 {
