@@ -73,6 +73,19 @@ pub proof fn strips_agree(throw: Throw, delay: Delay, frame: Frame) {
     and out.x == into.x + frame_width
 }
 
+// Once it's on its way, a piece carries straight on, by 24 pixels in each frame.
+pub proof fn carries_straight_on(throw: Throw, delay: Delay, frame: Frame) {
+  require frame < frames_per_strip - 1
+  claim is_steady(throw.in_losing_strip(delay, frame), throw.in_losing_strip(delay, frame + 1))
+  claim is_steady(throw.in_catching_strip(delay, frame), throw.in_catching_strip(delay, frame + 1))
+}
+
+spec fn is_steady(before: Whereabouts, after: Whereabouts) -> Bool {
+  if before is :flying(from) and after is :flying(to) {
+    to.x == from.x + if to.stage == 0 { 0 } else { 24 }
+  }
+}
+
 // However late it is, a piece starts on the thrower, has reached the edge when the losing strip
 // ends, and is on the catcher for the last three frames of the catching strip.
 pub proof fn what_takes_off_lands(throw: Throw, delay: Delay) {

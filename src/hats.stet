@@ -13,6 +13,14 @@ import ./toppings { Flex }
 pub type Piece = whole(Topping) | egg(Egg)
 
 pub fn pieces(menu: Menu, topping: Topping) -> List<Piece> {
+  // No egg is left out, or drawn twice.
+  claim if topping == :roe {
+    result.size == menu.eggs.size
+      and every at, egg in menu.eggs { result[at] is :egg(listed) and identical(listed, egg) }
+  } else {
+    result == [:whole(topping)]
+  }
+
   if topping == :roe { menu.eggs.map(egg => Piece.egg(egg)) } else { [:whole(topping)] }
 }
 

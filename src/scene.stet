@@ -76,6 +76,22 @@ pub proof fn every_piece_lands(menu: Menu, thrower: Plate, catcher: Plate, piece
   ) == :worn
 }
 
+// No piece goes missing on the way, or jumps back. The thrower wears it until frame 4, and then
+// it's in the air until it lands for good: in catching frame 6, or in frame 9 if it's the late egg.
+pub proof fn no_piece_vanishes(
+  menu: Menu,
+  thrower: Plate,
+  catcher: Plate,
+  piece: Piece,
+  frame: Frame,
+) {
+  spec leaving = sighting(menu, Strip { plate: thrower, act: :losing }, piece, frame)
+  spec entering = sighting(menu, Strip { plate: catcher, act: :catching(thrower) }, piece, frame)
+  spec landing = if piece is :egg(egg) and egg.is_late { 9 } else { 6 }
+  claim if frame <= 4 { leaving is :worn } else { leaving is :flying(_) }
+  claim if frame < landing { entering is :flying(_) } else { entering is :worn }
+}
+
 // What's in the air, which may reach past the frame's edge.
 pub fn airborne(menu: Menu, strip: Strip, frame: Frame) -> Drawing {
   var air = Drawing {}

@@ -54,6 +54,12 @@ test "the eggs leave together, apart from the late one" (seed: Int) {
   expect nibs(Drawing { coats: yolks }).count(nib => nib.center.x < frame_width - 8) == 1
 }
 
+test "every egg is drawn once in each frame of the thrower's strips" (seed: Int) {
+  menu = Menu(seed)
+  strip = Strip { plate: menu.plate_with(:roe), act: each(:hurrying, :losing) }
+  for at in 0..frames_per_strip { expect eggs_in(frame(menu, strip, at)) == menu.eggs.size }
+}
+
 // This is why nothing is lost between the strips, or appears from nowhere.
 test "a topping only crosses the shared edge, and only while both strips play" (
   seed: Int,
