@@ -71,6 +71,13 @@ pub fn hurrying(gait: Gait, frame: Frame) -> Pose {
   }
 }
 
+// The pose is just the same one bounce later, counting on around the loop. So the step across the
+// join is one that the rice also takes in the middle of the strip.
+pub proof fn hurrying_repeats(gait: Gait, frame: Frame) {
+  spec later = (frame + frames_per_strip / gait.bounces) % frames_per_strip
+  claim identical(hurrying(gait, later), hurrying(gait, frame))
+}
+
 // A losing strip, frame by frame. `back` is how far the plate has been knocked back.
 table Swerve | effort: F64 | back: F64 | tip: F64 | spin: F64 | lean: F64 | stretch: F64 | arms: F64
     | mood: Mood {

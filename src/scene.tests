@@ -4,7 +4,7 @@ import ./layout { Row, frame_height }
 import ./menu { Topping }
 import ./picture { Picture }
 import ./roe
-import ./strips { strip_in }
+import ./strips { Act, strip_in }
 
 // Picks one of the three plates that aren't the thrower.
 type Other = Int where 1 <= it <= 3
@@ -22,6 +22,13 @@ test "a hurrying loop's join is no bigger a step than its others" (seed: Int, pl
   steps = List.filled_by(frames.size - 1, at => farthest_move(frames[at], frames[at + 1]))
   expect steps.all(step => step > 1)
   expect steps.any(step => step >= farthest_move(frames[frames.size - 1], frames[0]))
+}
+
+test "the step across a loop's join is also drawn one bounce earlier" (seed: Int, plate: Plate) {
+  menu = Menu(seed)
+  (strip, bounce) = (Strip { plate, act: :hurrying }, 12 / menu.commuters[plate].gait.bounces)
+  expect figure(menu, strip, 11) == figure(menu, strip, bounce - 1)
+  expect figure(menu, strip, 0) == figure(menu, strip, bounce)
 }
 
 test "a losing strip starts just as a hurrying loop does" (seed: Int, plate: Plate) {
@@ -164,11 +171,31 @@ test "a catch ends on a swapped sheet's hurrying loop, apart from the smile" (
   (plate, last) = ((thrower + other) % 4, frames_per_strip - 1)
   caught = painted(frame(menu, Strip { plate, act: :catching(thrower) }, last))
   hurrying = painted(frame(menu.swapped(other), Strip { plate, act: :hurrying }, last))
-  nose = acting.hurrying(menu.commuters[plate].gait, last).on_rice(geometry.point(5, -23))
-  for y, row in caught.rows {
+  expect_same_but_face(caught, hurrying, acting.hurrying(menu.commuters[plate].gait, last))
+}
+
+fn expect_same_but_face(shown: Picture, hurrying: Picture, pose: Pose) {
+  nose = pose.on_rice(geometry.point(5, -23))
+  for y, row in shown.rows {
     for x, color in row {
       is_on_face = (F64(x) - nose.x).abs() < 28 and (F64(y) - nose.y).abs() < 22
       expect is_on_face or is_same_paint(color, hurrying.rows[y][x])
     }
   }
+}
+
+test "a plate goes from losing to catching as it would round a loop, but bald and in tears" (
+  seed: Int,
+  plate: Plate,
+  other: Other,
+) {
+  menu = Menu(seed)
+  var bald = Menu { ..menu, eggs: [] }
+  bald.commuters[plate].topping = :roe
+  (act, at) = each((Act.losing, 11), (Act.catching((plate + other) % 4), 0))
+  expect_same_but_face(
+    painted(figure(menu, Strip { plate, act }, at)),
+    painted(figure(bald, Strip { plate, act: :hurrying }, at)),
+    acting.hurrying(menu.commuters[plate].gait, at),
+  )
 }
