@@ -1,5 +1,5 @@
 // These measure the toppings that are in the air in the strips' frames.
-import ./helpers { nibs, painted }
+import ./helpers { flesh, middle, painted, points_in }
 import ./geometry { Point }
 import ./layout { frame_width }
 import ./menu { Plate }
@@ -7,26 +7,12 @@ import ./picture { Color, Picture, rgb }
 import ./scene
 import ./strips { Strip }
 
-// The paint that each topping has most of.
-table flesh(topping: Topping) -> Color {
-  :salmon   => rgb(0xff9557)
-  :omelette => rgb(0xffd23f)
-  :roe      => rgb(0xff9a1f)
-  :prawn    => rgb(0xffd9c4)
-  :octopus  => rgb(0xc2548f)
-  :mackerel => rgb(0xe4f1f2)
-}
-
 const underside = rgb(0xf0a62a)
 
 // The seven frames of a losing strip in which its topping is in the air.
 fn flight_of(menu: Menu, topping: Topping) -> List<Drawing> {
   strip = Strip { plate: menu.plate_with(topping), act: :losing }
   List.filled_by(7, nth => scene.airborne(menu, strip, 5 + nth))
-}
-
-fn points_in(drawing: Drawing, color: Color) -> List<Point> {
-  nibs(Drawing { coats: drawing.coats.filter(coat => coat.color == color) }).map(nib => nib.center)
 }
 
 fn pixels_where(canvas: Picture, is_wanted: fn(Color) -> Bool) -> List<Point> {
@@ -38,10 +24,6 @@ fn pixels_where(canvas: Picture, is_wanted: fn(Color) -> Bool) -> List<Point> {
   }
 
   found
-}
-
-fn middle(points: [Point]) -> Point {
-  point(points.sum(spot => spot.x), points.sum(spot => spot.y)) / F64(points.size)
 }
 
 // Which way a patch is longest, though not which end is which.

@@ -1,10 +1,12 @@
 // Ways for the tests to look at what's drawn and painted.
 import ./drawing { Drawing }
+import ./geometry { Point, point }
 import ./layout { frame_height, frame_width }
-import ./picture { Color, Picture }
+import ./menu { Topping }
+import ./picture { Color, Picture, rgb }
 import ./raster
 
-const gray = picture.rgb(0x808080)
+const gray = rgb(0x808080)
 
 pub fn painted(drawing: Drawing, width: Size = frame_width, board: Color = gray) -> Picture {
   var canvas = Picture(width, frame_height, board)
@@ -19,4 +21,22 @@ pub fn nibs(drawing: Drawing) -> List<raster.Nib> {
 // Two frames work from different origins, so a blend may round the other way.
 pub fn is_same_paint(a: Color, b: Color) -> Bool {
   [(a.red, b.red), (a.green, b.green), (a.blue, b.blue)].all(((x, y)) => (Int(x) - y).abs() <= 1)
+}
+
+// The paint that each topping has most of.
+pub table flesh(topping: Topping) -> Color {
+  :salmon   => rgb(0xff9557)
+  :omelette => rgb(0xffd23f)
+  :roe      => rgb(0xff9a1f)
+  :prawn    => rgb(0xffd9c4)
+  :octopus  => rgb(0xc2548f)
+  :mackerel => rgb(0xe4f1f2)
+}
+
+pub fn points_in(drawing: Drawing, color: Color) -> List<Point> {
+  nibs(Drawing { coats: drawing.coats.filter(coat => coat.color == color) }).map(nib => nib.center)
+}
+
+pub fn middle(points: [Point]) -> Point {
+  point(points.sum(spot => spot.x), points.sum(spot => spot.y)) / F64(points.size)
 }

@@ -16,3 +16,8 @@ test "exactly one egg is late, and the rest are well apart in mid-flight" (seed:
     expect cloud.count(other => (other - spot).length() < 12) == 1
   }
 }
+
+test "the late egg is the one with eyes" (is_late: Bool) {
+  egg = Egg { nest: point(0, 0), scatter: point(0, 0), is_late }
+  expect egg.draw().coats.count(coat => coat.color == palette.white) == if is_late { 2 } else { 0 }
+}
