@@ -50,6 +50,9 @@ fn paint_panel(menu: Menu, panel: Panel) -> Picture {
 }
 
 fn draw_panel(menu: Menu, panel: Panel) -> Drawing {
+  claim if panel == :title { identical(result, signs.title(menu)) }
+  claim if panel == :pileup { identical(result, pileup.draw(menu)) }
+
   // A row has the label of its own strip, and then that strip's frames in order.
   claim if panel is :label(row) { identical(result, signs.label(menu, strip_in(row))) }
   claim if panel is :frame(row, frame) {
