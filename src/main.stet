@@ -12,6 +12,12 @@ data Options {
 
 Options is cli.Cli { seed as "SEED", swaps as "--swaps N", out as "-o --out FILE" }
 
+// `io.save_or_print` also prints if it's given one of standard output's names.
+fn Options.prints(self) -> Bool {
+  file = @out else return true
+  file.text() is "/dev/stdout" | "/dev/fd/1"
+}
+
 fn main() -> u8 {
   // The seed and the swaps are all that decide what's painted.
   claim before sheet.paint(menu) {
@@ -21,7 +27,7 @@ fn main() -> u8 {
   }
 
   options = cli.read<Options>("wrong-fish") catch e { return cli.report(e) }
-  if options.out is none and Terminal.is_terminal(:output) {
+  if options.prints() and Terminal.is_terminal(:output) {
     return cli.report(
       cli.invalid("wrong-fish", "the sheet is a picture: redirect it, or use --out")
     )

@@ -52,7 +52,8 @@ test "the saved sheet has every strip where README.md says, in the swapped toppi
 
 test "the sheet isn't printed to a terminal" with scenarios {
   scenarios.run(main, autostart: false, () => {
-    process = start_command("7", has_terminal: true)
+    process =
+      start_command(each("7", "7 --out /dev/stdout", "7 --out /dev/fd/1"), has_terminal: true)
     expect process.wait_for_exit(1s) == 2
     expect not process.terminal_output().contains("P6")
   })
