@@ -18,6 +18,11 @@ expect_exit 0 "$PROGRAM" 7 --out saved.ppm
 expect_exit 0 "$PROGRAM" 7
 cmp out saved.ppm
 
+# A seed gives the same sheet in every build and on every machine. If the pictures were meant to
+# change, look at the new sheet, and then put its checksum here.
+sum=$(cksum < saved.ppm)
+[ "$sum" = "1355365601 32047121" ] || { echo "seed 7's sheet has changed: $sum"; exit 1; }
+
 # Another seed gives another sheet, and a seed has to be a whole number.
 expect_exit 0 "$PROGRAM" -9223372036854775808
 if cmp -s out saved.ppm; then exit 1; fi
@@ -31,6 +36,7 @@ expect_exit 2 "$PROGRAM" 7 --swaps 4
 
 expect_exit 1 "$PROGRAM" 7 --out missing/sheet.ppm
 grep -q 'no such file or folder' err
+if [ -c /dev/full ]; then expect_exit 1 sh -c '"$PROGRAM" 7 > /dev/full'; fi
 
 expect_exit 0 "$PROGRAM" --help
 grep -q usage out
