@@ -25,19 +25,50 @@ in the order of their plates. About 12 frames a second suits them.
   starts in the topping of plate `p` − N, counting around the four.
 
 ## What's proved
-- While a topping's losing strip and any of its catching strips both play, they put it at the same
-  height and tilt, exactly one frame's width apart.
-- Every piece of a topping, even the late egg, is on the thrower when the losing strip starts and on
-  the catcher when the catching strip ends.
-- No two frames or other panels overlap, and pasting one into the sheet changes nothing outside it.
-- The clocks that drive the bounce and the belt advance as far across a loop's join as between any
-  other two frames.
-- Each plate has exactly one row for hurrying, one for losing, and one for each other plate's topping.
+These hold for every seed, in any run that doesn't panic. The proofs are about where things go, and
+stop where a position or a pose is turned into brush strokes.
+
+- **The handoff.** While a topping's losing strip and any of its catching strips both play, they put
+  it at the same height and tilt, exactly one frame's width apart. Once it's on its way, it goes 24
+  pixels a frame. That it's painted there, and at that tilt, is only tested.
+- **The landing.** Every piece of a topping, and so every egg, is on the thrower until losing frame
+  4, and then in the air. It's on the catcher from catching frame 6 on, or from frame 9 if it's the
+  late egg. That each piece is then drawn is only tested.
+- **The loops.** A hurrying pose repeats with every bounce, across the loop's join too. The slats'
+  and the junction's positions move 32 pixels a frame, the slats' across the join too, and two plates
+  in a chain agree on both. That the frames are drawn from those positions is only tested.
+- **The strips.** Each plate has exactly one row for hurrying, one for losing, and one for each other
+  plate's topping. The drawings chosen for a row are its own strip's label and frames, in order, and
+  the title and the pileup are chosen for their panels. Painting the chosen drawing is only tested.
+- **No stray paint.** No two frames or other panels overlap. The finished sheet holds each one pixel
+  for pixel as it was painted alone, and all the rest is bare gutter.
+- **The file.** A picture's PPM bytes are its header and then every pixel, in order. That those
+  bytes are what's saved or printed is only tested.
+- **The seed and the swaps.** The sheet is painted from the menu for the seed and the `--swaps` that
+  were given, with no clock, file or other input. A swap moves each topping N plates on, as above,
+  and changes nothing else.
 
 ## What's only tested
-The proofs are about where things go, and the painting is only tested:
+Most of these are tried on generated seeds. Those marked † use one or two fixed seeds.
+- The saved file has every label and frame where this page says, in the swapped toppings.†
 - Two frames side by side show one whole topping, and no other edge cuts a topping or a commuter.
-- As many eggs can be seen on the catcher as could be on the thrower.
-- No step across a loop's join, or from one strip to the next, is bigger than a step of hurrying.
-- The sheet holds each frame as it was painted alone, with bare gutters between.
-- The same seed gives the same file.
+- The omelette's pixels are at the proved height and tilt, and other pieces are placed in the same
+  way. The omelette tumbles, the salmon flaps, and the roe scatters and regroups.
+- Every egg is drawn in every frame, and as many can be seen on the catcher as on the thrower.
+- A commuter's step across a loop's join is one that it also takes inside the loop. Where strips
+  meet, it looks as it would in a hurrying loop, apart from its face and its topping.
+- The painted belt and junction slide 32 pixels in every frame, across every join, and two losing
+  frames side by side show one junction.†
+- A losing plate turns and follows the siding, its rice leans, and a catcher is flattened.
+- The rice has a vermilion outline, and it and its topping cast shadows.
+- Labels name the right commuter, deed and topping,† and the title gives the seed.
+- The pileup shows the strips' own frames,† and everybody in its heap has the wrong topping.
+- The menu always has salmon, omelette, roe and a special, and exactly one egg is late.
+- The exit codes are right, and seed 7's sheet still has the checksum that's in test/run.sh.†
+
+Nothing checks that the pictures look good, so look at a sheet before you change that checksum.
+
+## What's checked as it runs
+It isn't proved that the program never panics. An index or a sum that the compiler can't prove safe
+is checked as it runs, and so is that a letter is in the sign writer's alphabet, and that a topping
+which the pileup asks for is on the menu. Nothing is written until the whole sheet is painted.
