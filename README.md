@@ -54,7 +54,8 @@ Most of these are tried on generated seeds. Those marked † use one or two fixe
 - Two frames side by side show one whole topping, and no other edge cuts a topping or a commuter.
 - The omelette's pixels are at the proved height and tilt, and other pieces are placed in the same
   way. The omelette tumbles, the salmon flaps, and the roe scatters and regroups.
-- Every egg is drawn in every frame, and as many can be seen on the catcher as on the thrower.
+- A roe strip draws every egg in every frame, and as many can be seen on the catcher as could be on
+  the thrower.
 - A commuter's step across a loop's join is one that it also takes inside the loop. Where strips
   meet, it looks as it would in a hurrying loop, apart from its face and its topping.
 - The painted belt and junction slide 32 pixels in every frame, across every join, and two losing
