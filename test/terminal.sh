@@ -7,6 +7,8 @@ if ! script -qec true /dev/null < /dev/null > /dev/null 2>&1; then
   exit 0
 fi
 
+failed=0
+
 # Runs a command line, and leaves its exit code in $code and what the terminal got in ./screen.
 on_terminal() {
   code=0
@@ -18,10 +20,56 @@ expect_refused() {
   on_terminal "\"\$PROGRAM\" 7 $1"
   if [ "$code" != 2 ] || [ "$(wc -l < screen)" -ne 1 ] || ! grep -q 'is a picture' screen; then
     echo "7 $1: exit code $code, and the terminal got $(wc -c < screen) bytes"
-    exit 1
+    failed=1
   fi
 }
 
+# The whole sheet arrives in ./got, and the terminal gets nothing.
+expect_delivered() {
+  rm -f got
+  on_terminal "\"\$PROGRAM\" 7 $1"
+  if [ "$code" != 0 ] || [ -s screen ] || ! cmp -s got sheet.ppm; then
+    echo "7 $1: exit code $code, and the sheet wasn't delivered: $(head -c 200 screen)"
+    failed=1
+  fi
+}
+
+expect_discarded() {
+  on_terminal "\"\$PROGRAM\" 7 $1"
+  if [ "$code" != 0 ] || [ -s screen ]; then
+    echo "7 $1: exit code $code, and the terminal got $(wc -c < screen) bytes"
+    failed=1
+  fi
+}
+
+"$PROGRAM" 7 --out sheet.ppm
+ln -s /dev devices
+
+# What counts is where a name leads, and not how it's spelled.
 expect_refused ''
-expect_refused '--out /dev/tty'
-expect_refused '--out /dev/stderr'
+for name in tty stdin stdout stderr fd/0 fd/1 fd/2 fd/3 '$(tty | cut -c 6-)'; do
+  for folder in /dev /dev/ /dev/../dev devices; do expect_refused "--out $folder/$name 3>&1"; done
+  expect_refused "--out \$(ln -sf /dev/$name link.ppm && echo link.ppm) 3>&1"
+done
+
+# The terminal is still there when standard output isn't on it.
+for name in /dev/tty /dev/stderr; do expect_refused "--out $name > /dev/null"; done
+
+# The same names are fine when they lead anywhere else.
+ln -sf /dev/stdout link.ppm
+for out in '' '--out /dev/stdout' '--out /dev//stdout' '--out link.ppm'; do
+  expect_delivered "$out > got"
+  expect_delivered "$out | cat > got"
+done
+
+expect_delivered '--out got'
+expect_delivered '--out /dev/stderr 2> got'
+expect_delivered '--out /dev/fd/3 3> got'
+
+# /dev/null is a device too, but it isn't a terminal.
+expect_discarded '> /dev/null'
+expect_discarded '--out /dev/null'
+expect_discarded '--out /dev/stdout > /dev/null'
+expect_discarded '--out /dev/stderr 2> /dev/null'
+
+exit "$failed"
