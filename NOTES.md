@@ -19,5 +19,6 @@
 ## Other rules
 - Frames are opaque, since PPM has no transparency. Each has its own stretch of belt on a flat board.
 - Exactly one egg is late. It's the one with eyes, and it lands three frames after the others.
-- The sheet isn't printed to a terminal, even by `--out /dev/stdout`. That, or a bad argument, exits
-  with 2. A sheet that can't be written exits with 1, or quietly with 141 if a pipe's reader has gone.
+- The sheet isn't printed to a terminal, whatever name or link `--out` reaches it by. Any character
+  device but /dev/null counts as one there. That, or a bad argument, exits with 2. A sheet that can't
+  be written exits with 1, or quietly with 141 if a pipe's reader has gone.

@@ -12,10 +12,16 @@ data Options {
 
 Options is cli.Cli { seed as "SEED", swaps as "--swaps N", out as "-o --out FILE" }
 
-// `io.save_or_print` also prints if it's given one of standard output's names.
-fn Options.prints(self) -> Bool {
-  file = @out else return true
-  file.text() is "/dev/stdout" | "/dev/fd/1"
+// Whether the sheet would end up on a terminal.
+fn Options.reaches_terminal(self) -> Bool {
+  file = @out else return Terminal.is_terminal(:output)
+
+  // `io.save_or_print` prints when it's given one of these, and doesn't open it.
+  if file.text() is "/dev/stdout" | "/dev/fd/1" { return Terminal.is_terminal(:output) }
+
+  // Only a standard stream can be asked if it's a terminal, so any device but /dev/null counts.
+  target = io.stat(file.path()) else return false
+  target.kind == :char_device and not io.is_same_file(file.path(), "/dev/null")
 }
 
 fn main() -> u8 {
@@ -27,9 +33,10 @@ fn main() -> u8 {
   }
 
   options = cli.read<Options>("wrong-fish") catch e { return cli.report(e) }
-  if options.prints() and Terminal.is_terminal(:output) {
+  reaches_terminal = options.reaches_terminal() catch e { return io.report(1, "wrong-fish: {e}") }
+  if reaches_terminal {
     return cli.report(
-      cli.invalid("wrong-fish", "the sheet is a picture: redirect it, or use --out")
+      cli.invalid("wrong-fish", "the sheet is a picture: redirect it, or give --out a file")
     )
   }
 
