@@ -3,6 +3,7 @@ import ./helpers { is_same_paint, nibs, painted }
 import ./layout { Row, frame_height }
 import ./menu { Topping }
 import ./picture { Picture }
+import ./raster
 import ./roe
 import ./strips { Act, strip_in }
 
@@ -29,6 +30,28 @@ test "the step across a loop's join is also drawn one bounce earlier" (seed: Int
   (strip, bounce) = (Strip { plate, act: :hurrying }, 12 / menu.commuters[plate].gait.bounces)
   expect figure(menu, strip, 11) == figure(menu, strip, bounce - 1)
   expect figure(menu, strip, 0) == figure(menu, strip, bounce)
+}
+
+// A bounce that snapped back would do so in every loop, so the tests above would pass it. This goes
+// through one in its twelve smallest steps, and looks at each point on its own.
+test "no part of a hurrying commuter snaps back as a bounce starts again" (
+  seed: Int,
+  plate: Plate,
+) {
+  var menu = Menu(seed), steps = List<List<raster.Nib>>()
+  for head_start in 0..frames_per_strip {
+    menu.commuters[plate].gait.head_start = head_start
+    steps.push(nibs(figure(menu, Strip { plate, act: :hurrying }, 0)))
+  }
+
+  for at in 0..steps[0].size {
+    path = steps.map(step => step[at].center)
+    moves = List.filled_by(path.size - 1, nth => (path[nth + 1] - path[nth]).length())
+    around = (path[0] - path[path.size - 1]).length()
+
+    // A smooth bounce may well be at its fastest there.
+    expect moves.any(move => around <= 1.5 * move)
+  }
 }
 
 test "a losing strip starts just as a hurrying loop does" (seed: Int, plate: Plate) {
