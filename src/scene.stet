@@ -6,7 +6,7 @@ import ./effects
 import ./flight { Spot, catch_lag }
 import ./hats { Piece }
 import ./layout { Frame, frame_width, frames_per_strip }
-import ./menu { Menu, Plate }
+import ./menu { Menu, Plate, Swaps, plate_count }
 import ./strips { Strip }
 import ./track
 
@@ -63,6 +63,29 @@ pub proof fn any_catcher_will_do(
   claim leaving is :flying(out)
     and entering is :flying(into)
     and identical(into, Spot { ..out, x: out.x - frame_width })
+}
+
+// A topping flies the same way on each of a seed's sheets, whichever plate has been passed it.
+pub proof fn any_sheet_will_do(menu: Menu, swaps: Swaps, owner: Plate, piece: Piece, frame: Frame) {
+  spec heir = (owner + swaps) % plate_count
+  claim identical(
+    sighting(menu, Strip { plate: owner, act: :losing }, piece, frame),
+    sighting(menu.swapped(swaps), Strip { plate: heir, act: :losing }, piece, frame),
+  )
+}
+
+// In every strip, a piece that's in the air is seen 24 pixels farther on in the next frame. Only
+// the late egg may wait, and only over its thrower.
+pub proof fn seen_to_carry_on(menu: Menu, strip: Strip, piece: Piece, frame: Frame) {
+  require frame < frames_per_strip - 1
+
+  spec before = sighting(menu, strip, piece, frame)
+  spec after = sighting(menu, strip, piece, frame + 1)
+  spec is_late = piece is :egg(egg) and egg.is_late
+  spec thrower_x = if strip.act == :losing { frame_width / 2 } else { -frame_width / 2 }
+  claim if before is :flying(from) and after is :flying(to) {
+    to.x == from.x + 24 or (is_late and from.x == thrower_x and to.x == thrower_x)
+  }
 }
 
 // Every piece is worn when a losing strip starts, and when a catching strip ends.

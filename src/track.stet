@@ -20,6 +20,9 @@ fn slide(frame: Frame) -> Int { frame * speed % slat_spacing }
 // The belt moves as far from a strip's last frame to its first as between any others.
 pub proof fn belt_loops(frame: Frame) {
   claim slide((frame + 1) % frames_per_strip) == (slide(frame) + speed) % slat_spacing
+
+  // The slats all look alike, so closer ones would seem to stand still or to run backward.
+  claim 2 * speed < slat_spacing
 }
 
 // A straight belt that runs off both sides of a view that's `width` wide.
