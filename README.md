@@ -7,8 +7,9 @@ toppings and are flattened by somebody else's. A sample pileup runs along the bo
     tmp/main 7 --out sheet.ppm
     tmp/main 7 --swaps 1 > swapped.ppm
 
-The seed is any 64-bit whole number. It picks four commuters, their plates and gaits, the color of
-the board, and the special (prawn, octopus or mackerel) that joins the salmon, omelette and roe.
+The seed is a whole number from −2⁶³ to 2⁶³ − 1. It picks four commuters, their plates and gaits, the
+color of the board, and the special (prawn, octopus or mackerel) that joins the salmon, omelette and
+roe.
 
 ## Cutting up the sheet
 The sheet is 2608 by 4096 pixels, with 20 labeled strips of 12 frames. Counting from 0, frame `f` of
@@ -30,41 +31,48 @@ stop where a position or a pose is turned into brush strokes.
 
 - **The handoff.** While a topping's losing strip and any of its catching strips both play, they put
   it at the same height and tilt, exactly one frame's width apart. Once it's on its way, it goes 24
-  pixels a frame. That it's painted there, and at that tilt, is only tested.
+  pixels a frame. It flies the same way whatever `--swaps` is. For roe this is about the cloud as a
+  whole, and the late egg. That it's painted there, and at that tilt, is only tested.
 - **The landing.** Every piece of a topping, and so every egg, is on the thrower until losing frame
   4, and then in the air. It's on the catcher from catching frame 6 on, or from frame 9 if it's the
   late egg. That each piece is then drawn is only tested.
 - **The loops.** A hurrying pose repeats with every bounce, across the loop's join too. The slats'
   and the junction's positions move 32 pixels a frame, the slats' across the join too, and two plates
-  in a chain agree on both. That the frames are drawn from those positions is only tested.
+  in a chain agree on both. That the bounce itself has no jump in it, that one strip leads smoothly
+  into another, and that the frames are drawn from those positions, is only tested.
 - **The strips.** Each plate has exactly one row for hurrying, one for losing, and one for each other
   plate's topping. The drawings chosen for a row are its own strip's label and frames, in order, and
-  the title and the pileup are chosen for their panels. Painting the chosen drawing is only tested.
+  the title and the pileup are chosen for their panels. That a drawing shows the right topping, and
+  painting it, are only tested.
 - **No stray paint.** No two frames or other panels overlap. The finished sheet holds each one pixel
   for pixel as it was painted alone, and all the rest is bare gutter.
 - **The file.** A picture's PPM bytes are its header and then every pixel, in order. That those
   bytes are what's saved or printed is only tested.
 - **The seed and the swaps.** The sheet is painted from the menu for the seed and the `--swaps` that
   were given, with no clock, file or other input. A swap moves each topping N plates on, as above,
-  and changes nothing else.
+  and changes nothing else on the menu.
 
 ## What's only tested
 Most of these are tried on generated seeds. Those marked † use one or two fixed seeds.
 - The saved file has every label and frame where this page says, in the swapped toppings.†
-- Two frames side by side show one whole topping, and no other edge cuts a topping or a commuter.
+- A strip shows its own topping and no other. Two frames side by side show one whole topping, and no
+  other edge cuts a topping or a commuter.
 - The omelette's pixels are at the proved height and tilt, and other pieces are placed in the same
   way. The omelette tumbles, the salmon flaps, and the roe scatters and regroups.
-- A roe strip draws every egg in every frame, and as many can be seen on the catcher as could be on
-  the thrower.
-- A commuter's step across a loop's join is one that it also takes inside the loop. Where strips
-  meet, it looks as it would in a hurrying loop, apart from its face and its topping.
+- A roe strip draws every egg in every frame, and as many can be seen on the catcher at the end as
+  could be on the thrower at the start. In between, one egg may pass behind another.
+- A commuter's step across a loop's join is one that it also takes inside the loop, and no part of it
+  snaps back between bounces. Where strips meet, it looks as it would in a hurrying loop, apart from
+  its face and its topping.
 - The painted belt and junction slide 32 pixels in every frame, across every join, and two losing
   frames side by side show one junction.†
 - A losing plate turns and follows the siding, its rice leans, and a catcher is flattened.
 - The rice has a vermilion outline, and it and its topping cast shadows.
 - Labels name the right commuter, deed and topping,† and the title gives the seed.
-- The pileup shows the strips' own frames,† and everybody in its heap has the wrong topping.
+- The pileup shows the strips' own frames,† and nobody in its heap has the topping that they start
+  that sheet in.
 - The menu always has salmon, omelette, roe and a special, and exactly one egg is late.
+- The sheet is refused if it would reach a terminal, by any of some fifty names and links.†
 - The exit codes are right, and seed 7's sheet still has the checksum that's in test/run.sh.†
 
 Nothing checks that the pictures look good, so look at a sheet before you change that checksum.

@@ -5,7 +5,7 @@ import ./sheet
 
 // Paints a PPM sprite sheet of sushi that take a conveyor junction too fast.
 data Options {
-  seed: Int,         // any whole number, which picks the menu and the commuters
+  seed: Int,         // a signed 64-bit number, which picks the menu and the commuters
   swaps: Swaps = 0,  // start with every topping passed N plates along
   out: cli.File?,    // save the sheet here instead of printing it
 }

@@ -26,7 +26,7 @@ pub fn lay(edit rng: random.Rng) -> List<Egg> {
   spots = cloud(nests.size, 360 * rng.float())
   var eggs = List<Egg>()
   for nest in nests {
-    // Eggs keep their order from left to right, so that they don't fly through each other.
+    // Eggs keep their order from left to right, though one may still pass behind another.
     rank = nests.count(other => (other.x, other.y) < (nest.x, nest.y))
     eggs.push(Egg { nest, scatter: spots[rank], is_late: false })
   }
