@@ -1,11 +1,7 @@
 # Notes
 
 ## Open questions
-- **How endless is the rush hour?** SPEC.md gives each plate one strip for hurrying and one for
-  losing, both in its own topping, so a plate that has caught somebody else's has no strip to go on
-  with. A sheet has exactly the strips that SPEC.md lists, and one sheet's rush hour goes on because
-  new plates keep arriving. For one plate to go on swapping forever, `--swaps` paints the sheets on
-  which the plates start in each other's toppings.
+None.
 
 ## Rules that must always hold
 1. A topping that flies out of one strip enters any catching strip at the same height and tilt.
@@ -15,10 +11,22 @@
 5. Each plate has a strip for hurrying, one for losing its topping, and one for being flattened by
    each of the others' toppings.
 6. The same seed always gives the same sheet.
+7. In a film, no topping appears, vanishes or changes in view. Whatever flies out of a place is what
+   the place on its right is catching at that moment, and a plate goes on in what it caught.
+8. Nobody catches the topping that they just lost.
+9. A film loops without a jump: in every place, the first picture follows the last as any picture
+   follows the one before.
+10. Cutting up the sheets as the cues say gives exactly the film.
+11. Memory doesn't grow with a film's length.
 
 ## Other rules
 - Frames are opaque, since PPM has no transparency. Each has its own stretch of belt on a flat board.
 - Exactly one egg is late. It's the one with eyes, and it lands three frames after the others.
-- The sheet isn't printed to a terminal, whatever name or link `--out` reaches it by. Any character
-  device but /dev/null counts as one there. That, or a bad argument, exits with 2. A sheet that can't
-  be written exits with 1, or quietly with 141 if a pipe's reader has gone.
+- With `--swaps` 1 to 3, the title's SHEET and number are clear of its other lettering for any seed.
+- A sheet or a film isn't printed to a terminal, whatever name or link `--out` reaches it by, but
+  cues may be. Any character device but /dev/null counts as a terminal there. That refusal, or a bad
+  argument, exits with 2 and writes nothing.
+- A bad queue, a bad `--hurry`, and `--hurry` or `--cues` without `--rush` are bad arguments, even if
+  `--hurry` is given its default. The message names the option that's wrong or missing, and says why.
+- A sheet, a film or cues that can't be written exit with 1, or quietly with 141 if a pipe's reader
+  has gone.
