@@ -23,7 +23,8 @@ in the order of their plates. About 12 frames a second suits them.
   frames after the losing strip starts. Losing frames 6 to 11 and catching frames 0 to 5 then show
   one topping crossing between them. So each plate hits the switch 6 frames before the one behind it.
 - To keep going in a caught topping, change sheets. With the same seed and `--swaps N`, plate `p`
-  starts in the topping of plate `p` − N, counting around the four.
+  starts in the topping of plate `p` − N, counting around the four. For N from 1 to 3, the title
+  says SHEET N.
 
 ## What's proved
 These hold for every seed, in any run that doesn't panic. The proofs are about where things go, and
@@ -50,7 +51,7 @@ stop where a position or a pose is turned into brush strokes.
   bytes are what's saved or printed is only tested.
 - **The seed and the swaps.** The sheet is painted from the menu for the seed and the `--swaps` that
   were given, with no clock, file or other input. A swap moves each topping N plates on, as above,
-  and changes nothing else on the menu.
+  and changes nothing else on the menu but the sheet's number.
 
 ## What's only tested
 Most of these are tried on generated seeds. Those marked † use one or two fixed seeds.
@@ -68,7 +69,8 @@ Most of these are tried on generated seeds. Those marked † use one or two fixe
   frames side by side show one junction.†
 - A losing plate turns and follows the siding, its rice leans, and a catcher is flattened.
 - The rice has a vermilion outline, and it and its topping cast shadows.
-- Labels name the right commuter, deed and topping,† and the title gives the seed.
+- Labels name the right commuter, deed and topping,† and the title gives the seed. A swapped sheet's
+  title also gives its number, clear of the other lettering.
 - The pileup shows the strips' own frames,† and nobody in its heap has the topping that they start
   that sheet in.
 - The menu always has salmon, omelette, roe and a special, and exactly one egg is late.

@@ -23,7 +23,7 @@ test "the saved sheet has every strip where README.md says, in the swapped toppi
   set_time_limit(120s)
 
   // With `--swaps 1`, plate p starts in the topping of plate p - 1.
-  var menu = Menu(7)
+  var menu = Menu { ..Menu(7), swaps: 1 }
   for plate, from in [3, 0, 1, 2] {
     menu.commuters[plate].topping = Menu(7).commuters[from].topping
   }
@@ -32,6 +32,9 @@ test "the saved sheet has every strip where README.md says, in the swapped toppi
     expect run_command("7 --swaps 1 --out sheet.ppm").exit_code == 0
     file = read_file_bytes("sheet.ppm") else panic("nothing was saved")
     expect file.starts_with(header) and file.size == header.size + 3 * 2608 * 4096
+    var title = Picture(2592, 128, menu.board)
+    signs.title(menu).paint_on(edit title)
+    expect holds(file, title, 8, 8)
     for plate in 0..4 {
       var acts: List<Act> = [:hurrying, :losing]
       for other in 0..4 {

@@ -37,6 +37,7 @@ pub type Commuters = List<Commuter> where it.size == plate_count
 
 pub data Menu {
   seed: Int,
+  swaps: Swaps = 0,  // which of the seed's four sheets this is
   board: Color,
   special: Topping,
   commuters: Commuters,
@@ -87,8 +88,10 @@ pub fn Menu.swapped(self, swaps: Swaps) -> Menu {
     result.commuters[(plate + swaps) % plate_count].topping == @commuters[plate].topping
   }
 
-  // Only the toppings move, so a plate can go on from one sheet to the other.
-  claim identical(self, Menu { ..result, commuters: @commuters })
+  claim result.swaps == (@swaps + swaps) % plate_count
+
+  // Nothing else changes, so a plate can go on from one sheet to the other.
+  claim identical(self, Menu { ..result, swaps: @swaps, commuters: @commuters })
   claim every plate, before in @commuters {
     identical(before, Commuter { ..result.commuters[plate], topping: before.topping })
   }
@@ -98,7 +101,7 @@ pub fn Menu.swapped(self, swaps: Swaps) -> Menu {
     topping: @commuters[(plate + plate_count - swaps) % plate_count].topping,
   })
 
-  Menu { ..self, commuters }
+  Menu { ..self, swaps: (@swaps + swaps) % plate_count, commuters }
 }
 
 pub fn Menu.plate_with(self, topping: Topping) -> Plate {

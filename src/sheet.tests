@@ -9,7 +9,7 @@ fn has_clean_border(canvas: Picture, board: picture.Color) -> Bool {
 }
 
 test "the longest seed fits on the title" {
-  menu = Menu(Int.min_value())
+  menu = Menu(Int.min_value()).swapped(each(0..4))
   expect has_clean_border(paint_panel(menu, :title), menu.board)
 }
 

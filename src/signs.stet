@@ -18,6 +18,11 @@ pub fn title(menu: Menu) -> Drawing {
     sign.add(lettering.plain(detail, 18, palette.cream).placed(point(x, 88)))
   }
 
+  // It's on the left, where a long seed can't reach it.
+  if menu.swaps != 0 {
+    sign.add(lettering.plain("SHEET {menu.swaps}", 22, palette.gold).placed(point(488, 64)))
+  }
+
   sign
 }
 

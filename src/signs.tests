@@ -1,6 +1,6 @@
 import ./geometry { Point }
 import ./helpers { nibs }
-import ./menu { Topping }
+import ./menu { Swaps, Topping }
 import ./strips { Act }
 
 // A line of lettering casts one shadow. This gives each line's points, at a standard place and
@@ -53,4 +53,29 @@ test "a label says who it is, what happens, and whose topping it happens with" {
 test "the title gives the seed, so that the sheet can be made again" (seed: Int) {
   lines = ["WRONG FISH, WRONG RICE", "RUSH HOUR", "MIND THE SWITCH", "TICKET"]
   expect says(title(Menu(seed)), lines + ["{seed}"])
+}
+
+test "a swapped sheet's title also gives its number" (seed: Int) {
+  swaps = each(1, 2, 3)
+  lines = ["WRONG FISH, WRONG RICE", "RUSH HOUR", "MIND THE SWITCH", "TICKET"]
+  expect says(title(Menu(seed).swapped(swaps)), lines + ["{seed}", "SHEET {swaps}"])
+}
+
+// The title is sheet 0's and then the number, with bare board on both sides of that.
+fn expect_number_is_clear(seed: Int, swaps: Swaps) {
+  (plain, numbered) = (title(Menu(seed)), title(Menu(seed).swapped(swaps)))
+  expect numbered.coats[..plain.coats.size] == plain.coats
+  number = nibs(Drawing { coats: numbered.coats[plain.coats.size..] })
+  left = number.map(nib => nib.center.x - nib.radius).min() else panic("there's no number")
+  right = number.map(nib => nib.center.x + nib.radius).max() else panic("there's no number")
+  expect nibs(plain)
+    .all(nib => not (left - 16 - nib.radius < nib.center.x < right + 16 + nib.radius))
+}
+
+test "the sheet's number is clear of the other lettering" (seed: Int) {
+  expect_number_is_clear(seed, each(1, 2, 3))
+}
+
+test "the sheet's number is clear of the widest seeds" {
+  expect_number_is_clear(each(Int.min_value(), -7_777_777_777_777_777_777), each(1, 2, 3))
 }
