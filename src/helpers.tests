@@ -1,10 +1,12 @@
-// Ways for the tests to look at what's drawn and painted.
+// Ways for the tests to look at what's drawn and painted, and to make up a rush hour.
+import random
 import ./drawing { Drawing }
 import ./geometry { Point, point }
 import ./layout { frame_height, frame_width }
-import ./menu { Topping }
+import ./menu { Plate, Topping }
 import ./picture { Color, Picture, rgb }
 import ./raster
+import ./rush { Rush }
 
 const gray = rgb(0x808080)
 
@@ -39,4 +41,19 @@ pub fn points_in(drawing: Drawing, color: Color) -> List<Point> {
 
 pub fn middle(points: [Point]) -> Point {
   point(points.sum(spot => spot.x), points.sum(spot => spot.y)) / F64(points.size)
+}
+
+// Long lists are seldom queues by chance, so this builds one, with every length as likely.
+pub fn random_rush(seed: Int) -> Rush {
+  var rng = random.new(seed)
+  var plates: List<Plate> = [rng.below(4)]
+  last = rng.between(1, 9)
+  while plates.size <= last {
+    plate = rng.below(4)
+    if plate != plates[plates.size - 1] and (plates.size < last or plate != plates[0]) {
+      plates.push(plate)
+    }
+  }
+
+  Rush { queue: plates, hurry: rng.below(6), swaps: rng.below(4) }
 }
