@@ -1,11 +1,13 @@
 # Wrong Fish, Wrong Rice
 
 Paints a PPM sprite sheet of sushi commuters who take a conveyor junction too fast, lose their
-toppings and are flattened by somebody else's. A sample pileup runs along the bottom.
+toppings and are flattened by somebody else's. A sample pileup runs along the bottom. It also plays
+the strips as an endless rush hour, in a looping film.
 
     stet build                            # writes tmp/main
     tmp/main 7 --out sheet.ppm
     tmp/main 7 --swaps 1 > swapped.ppm
+    tmp/main 7 --rush 0123 --out film.ppm
 
 The seed is a whole number from −2⁶³ to 2⁶³ − 1. It picks four commuters, their plates and gaits, the
 color of the board, and the special (prawn, octopus or mackerel) that joins the salmon, omelette and
@@ -25,6 +27,24 @@ in the order of their plates. About 12 frames a second suits them.
 - To keep going in a caught topping, change sheets. With the same seed and `--swaps N`, plate `p`
   starts in the topping of plate `p` − N, counting around the four. For N from 1 to 3, the title
   says SHEET N.
+
+## The film
+`--rush QUEUE` does that chaining for you, and makes a film in place of the sheet. QUEUE is 2 to 10
+digits, each a plate from 0 to 3, and each fills a place, numbered from 0 on the left. Neighboring
+digits must differ, and so must the first and last, or a plate would catch what it had just lost.
+
+The film is whole PPM pictures, one straight after another, 176 high and 192 wide per place. Each
+place shows a frame from one of the seed's four sheets.
+- In a round, each place loses its topping, catches the one from the place on its left, and hurries
+  in that for `--hurry N` loops (0 to 5, and 2 by default). The leftmost place catches what the
+  rightmost lost in the same round, which comes in over the left edge.
+- Plates start in the toppings of the sheet that `--swaps` names. The rightmost place begins losing
+  its own in picture 0, and each other place 6 pictures after the place on its right, counting around
+  the loop. Before that, it shows what it would if the film had been looping forever.
+- The film lasts the fewest rounds, at least one, after which every place wears its starting topping.
+
+The longest film has 840 pictures and is 852 MB. It took 14 seconds to make, and the same 3 MB of
+memory as a film of 48 pictures that's as wide.
 
 ## What's proved
 These hold for every seed, in any run that doesn't panic. The proofs are about where things go, and
@@ -82,4 +102,5 @@ Nothing checks that the pictures look good, so look at a sheet before you change
 ## What's checked as it runs
 It isn't proved that the program never panics. An index or a sum that the compiler can't prove safe
 is checked as it runs, and so is that a letter is in the sign writer's alphabet, and that a topping
-which the pileup asks for is on the menu. Nothing is written until the whole sheet is painted.
+which the pileup asks for is on the menu. Nothing is written until the whole sheet is painted, but a
+film is written a picture at a time. A saved file is only replaced once all of it has been written.

@@ -1,18 +1,36 @@
 import cli
 import io
+import ./film
 import ./menu { Menu, Swaps }
+import ./queue
+import ./rush { Hurry, Rush }
 import ./sheet
 
-// Paints a PPM sprite sheet of sushi that take a conveyor junction too fast.
+const default_hurry = 2
+
+// Paints a PPM sprite sheet, or a looping film, of sushi that take a conveyor junction too fast.
 data Options {
   seed: Int,         // a signed 64-bit number, which picks the menu and the commuters
   swaps: Swaps = 0,  // start with every topping passed N plates along
-  out: cli.File?,    // save the sheet here instead of printing it
+  rush: Text?,       // make a film of these 2 to 10 plates, each 0 to 3, as in 0123
+  hurry: Hurry?,     // hurry for N loops in each round of the film, instead of 2
+  out: cli.File?,    // save it here instead of printing it
+} where hurry is none or rush is not none, "--hurry needs --rush, since only a film has rounds"
+
+Options is cli.Cli {
+  seed as "SEED",
+  swaps as "--swaps N",
+  rush as "--rush QUEUE",
+  hurry as "--hurry N",
+  out as "-o --out FILE"
 }
 
-Options is cli.Cli { seed as "SEED", swaps as "--swaps N", out as "-o --out FILE" }
+fn Options.rush_hour(self) -> Rush? {
+  plates = queue.parse(try @rush) catch e { fail cli.invalid("wrong-fish", "--rush {e.message}") }
+  Rush { queue: plates, hurry: @hurry else default_hurry, swaps: @swaps }
+}
 
-// Whether the sheet would end up on a terminal.
+// Whether the output would end up on a terminal.
 fn Options.reaches_terminal(self) -> Bool {
   file = @out else return Terminal.is_terminal(:output)
 
@@ -24,6 +42,17 @@ fn Options.reaches_terminal(self) -> Bool {
   target.kind == :char_device and not io.is_same_file(file.path(), "/dev/null")
 }
 
+fn Options.write(self, rush_hour: Rush?) {
+  out = @out?.path()
+  match rush_hour {
+    none => {
+      file = sheet.paint(Menu(@seed).swapped(@swaps)).ppm()
+      io.save_or_print(out, add => add(file))
+    }
+    some(rush) => io.save_or_print(out, add => film.play(@seed, rush, add))
+  }
+}
+
 fn main() -> u8 {
   // The seed and the swaps are all that decide what's painted.
   claim before sheet.paint(menu) {
@@ -33,17 +62,14 @@ fn main() -> u8 {
   }
 
   options = cli.read<Options>("wrong-fish") catch e { return cli.report(e) }
+  rush_hour = options.rush_hour() catch e { return cli.report(e) }
   reaches_terminal = options.reaches_terminal() catch e { return io.report(1, "wrong-fish: {e}") }
   if reaches_terminal {
-    return cli.report(
-      cli.invalid("wrong-fish", "the sheet is a picture: redirect it, or give --out a file")
-    )
+    why: LogLine = if rush_hour is none { "the sheet is a picture" } else { "the film is pictures" }
+    return cli.report(cli.invalid("wrong-fish", "{why}: redirect it, or give --out a file"))
   }
 
-  file = sheet.paint(Menu(options.seed).swapped(options.swaps)).ppm()
-  io.save_or_print(options.out?.path(), add => add(file)) catch e {
-    return io.report(1, "wrong-fish: {e}")
-  }
+  options.write(rush_hour) catch e { return io.report(1, "wrong-fish: {e}") }
 
   0
 }

@@ -61,3 +61,36 @@ test "the sheet isn't printed to a terminal" with scenarios {
     expect not process.terminal_output().contains("P6")
   })
 }
+
+test "a film isn't printed to a terminal" with scenarios {
+  scenarios.run(main, autostart: false, () => {
+    out = each("", " --out /dev/stdout", " --out /dev/fd/1")
+    process = start_command("7 --rush 02{out}", has_terminal: true)
+    expect process.wait_for_exit(1s) == 2
+    expect not process.terminal_output().contains("P6")
+  })
+}
+
+test "a bad rush hour is refused, with the option and the reason" with scenarios {
+  (args, message) = each(
+    ("7 --rush 0120", "--rush needs its first and last digits to differ"),
+    ("7 --rush 0112", "--rush needs neighboring digits to differ"),
+    ("7 --rush 1", "--rush takes 2 to 10 digits"),
+    ("7 --rush=", "--rush takes 2 to 10 digits"),
+    ("7 --rush 04", "--rush takes only the digits 0 to 3"),
+    ("7 --rush -12", "--rush takes only the digits 0 to 3"),
+    ("7 --rush 0123 --hurry 6", "--hurry must be 0 to 5"),
+    ("7 --rush 0123 --hurry -1", "--hurry must be 0 to 5"),
+    ("7 --rush 0123 --hurry fast", "--hurry has to be an integer"),
+    ("7 --hurry 2", "--hurry needs --rush"),
+  )
+
+  scenarios.run(main, autostart: false, () => {
+    for out in ["", " --out film.ppm"] {
+      refused = run_command("{args}{out}")
+      expect refused.exit_code == 2 and refused.stdout == ""
+      expect refused.stderr.contains(message)
+      expect read_file_bytes("film.ppm") is none
+    }
+  })
+}

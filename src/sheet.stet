@@ -42,7 +42,7 @@ pub fn paint(menu: Menu) -> Picture uses nothing {
   sheet
 }
 
-fn paint_panel(menu: Menu, panel: Panel) -> Picture {
+pub fn paint_panel(menu: Menu, panel: Panel) -> Picture {
   area = panel.area()
   var canvas = Picture(area.width, area.height, menu.board)
   draw_panel(menu, panel).paint_on(edit canvas)

@@ -28,6 +28,18 @@ pub fn strip_in(row: Row) -> Strip {
   Strip { plate, act }
 }
 
+pub fn Strip.row(self) -> Row {
+  require @act != :catching(@plate)
+
+  nth = match @act {
+    :hurrying => 0
+    :losing => 1
+    :catching(thrower) => if thrower < @plate { thrower + 2 } else { thrower + 1 }
+  }
+
+  @plate * strips_per_plate + nth
+}
+
 // Each plate hurries, loses its topping, and is flattened by each of the others'.
 pub proof fn every_strip_has_a_row(strip: Strip) {
   require strip.act != :catching(strip.plate)

@@ -15,10 +15,11 @@ on_terminal() {
   SHELL=/bin/sh script -qec "$1" /dev/null < /dev/null > screen || code=$?
 }
 
-# The terminal gets one line that says why, and none of the sheet.
+# The terminal gets one line that says why, and none of the sheet or the film.
 expect_refused() {
+  why=${2:-is a picture}
   on_terminal "\"\$PROGRAM\" 7 $1"
-  if [ "$code" != 2 ] || [ "$(wc -l < screen)" -ne 1 ] || ! grep -q 'is a picture' screen; then
+  if [ "$code" != 2 ] || [ "$(wc -l < screen)" -ne 1 ] || ! grep -q "$why" screen; then
     echo "7 $1: exit code $code, and the terminal got $(wc -c < screen) bytes"
     failed=1
   fi
@@ -54,6 +55,10 @@ done
 
 # The terminal is still there when standard output isn't on it.
 for name in /dev/tty /dev/stderr; do expect_refused "--out $name > /dev/null"; done
+
+for out in '' '--out /dev/stdout' '--out /dev/tty' '--out devices/stderr'; do
+  expect_refused "--rush 02 $out" 'film is pictures'
+done
 
 # The same names are fine when they lead anywhere else.
 ln -sf /dev/stdout link.ppm

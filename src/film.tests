@@ -1,0 +1,27 @@
+import ./helpers { painted, random_rush }
+import ./scene
+
+test "each place shows its cue's frame, pixel for pixel" (seed: Int, at: u16) {
+  rush = random_rush(seed)
+  picture = at % rush.picture_count()
+  shown = paint(seed, rush, picture)
+  expect shown.width == 192 * rush.queue.size
+  for place in 0..rush.queue.size {
+    cue = rush.cue(place, picture)
+    menu = Menu(seed).swapped(cue.sheet)
+    expect shown.rows.map(row => copy row[192 * place..192 * (place + 1)])
+      == painted(scene.frame(menu, cue.strip, cue.frame), board: menu.board).rows
+  }
+}
+
+type DiskFull {}
+
+test "a film stops at the first picture that can't be written" {
+  var offered = 0
+  expect play(7, Rush { queue: [0, 2], hurry: 2, swaps: 0 }, _ => {
+    offered += 1
+    if offered == 2 { fail DiskFull {} }
+  }) fails DiskFull {}
+
+  expect offered == 2
+}
