@@ -2,12 +2,13 @@
 
 Paints a PPM sprite sheet of sushi commuters who take a conveyor junction too fast, lose their
 toppings and are flattened by somebody else's. A sample pileup runs along the bottom. It also plays
-the strips as an endless rush hour, in a looping film.
+the strips as an endless rush hour, in a looping film or a list of cues for a game.
 
     stet build                            # writes tmp/main
     tmp/main 7 --out sheet.ppm
     tmp/main 7 --swaps 1 > swapped.ppm
     tmp/main 7 --rush 0123 --out film.ppm
+    tmp/main 7 --rush 0123 --cues
 
 The seed is a whole number from −2⁶³ to 2⁶³ − 1. It picks four commuters, their plates and gaits, the
 color of the board, and the special (prawn, octopus or mackerel) that joins the salmon, omelette and
@@ -45,6 +46,17 @@ place shows a frame from one of the seed's four sheets.
 
 The longest film has 840 pictures and is 852 MB. It took 14 seconds to make, and the same 3 MB of
 memory as a film of 48 pictures that's as wide.
+
+## The cues
+With `--cues` as well, you get text in place of the film. The first line is like
+`pictures 192 width 768 height 176`. Then each place has a line for picture 0, and one whenever it
+later begins a strip, including each hurrying loop. Lines go by picture, then by place:
+
+    12 3 coach catches roe 0 19 0
+
+That's the picture, place, commuter, deed (`hurries`, `loses` or `catches`), topping, sheet (its
+`--swaps` number), row and frame. A place goes on along that row, a frame in each picture, until its
+next line. A catch is taken from the sheet on which that place just lost.
 
 ## What's proved
 These hold for every seed, in any run that doesn't panic. The proofs are about where things go, and

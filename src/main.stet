@@ -1,5 +1,6 @@
 import cli
 import io
+import ./cues
 import ./film
 import ./menu { Menu, Swaps }
 import ./queue
@@ -14,8 +15,11 @@ data Options {
   swaps: Swaps = 0,  // start with every topping passed N plates along
   rush: Text?,       // make a film of these 2 to 10 plates, each 0 to 3, as in 0123
   hurry: Hurry?,     // hurry for N loops in each round of the film, instead of 2
+  cues: Bool,        // list the film's cues instead of painting it
   out: cli.File?,    // save it here instead of printing it
-} where hurry is none or rush is not none, "--hurry needs --rush, since only a film has rounds"
+}
+  where hurry is none or rush is not none, "--hurry needs --rush, since only a film has rounds",
+    not cues or rush is not none, "--cues needs --rush, since only a film has cues"
 
 Options is cli.Cli {
   seed as "SEED",
@@ -30,8 +34,9 @@ fn Options.rush_hour(self) -> Rush? {
   Rush { queue: plates, hurry: @hurry else default_hurry, swaps: @swaps }
 }
 
-// Whether the output would end up on a terminal.
-fn Options.reaches_terminal(self) -> Bool {
+// Whether pixels would end up on a terminal.
+fn Options.floods_terminal(self) -> Bool {
+  if @cues { return false }
   file = @out else return Terminal.is_terminal(:output)
 
   // `io.save_or_print` prints when it's given one of these, and doesn't open it.
@@ -49,6 +54,7 @@ fn Options.write(self, rush_hour: Rush?) {
       file = sheet.paint(Menu(@seed).swapped(@swaps)).ppm()
       io.save_or_print(out, add => add(file))
     }
+    some(rush) if @cues => io.save_or_print(out, add => add(cues.list(@seed, rush)))
     some(rush) => io.save_or_print(out, add => film.play(@seed, rush, add))
   }
 }
@@ -63,8 +69,8 @@ fn main() -> u8 {
 
   options = cli.read<Options>("wrong-fish") catch e { return cli.report(e) }
   rush_hour = options.rush_hour() catch e { return cli.report(e) }
-  reaches_terminal = options.reaches_terminal() catch e { return io.report(1, "wrong-fish: {e}") }
-  if reaches_terminal {
+  floods_terminal = options.floods_terminal() catch e { return io.report(1, "wrong-fish: {e}") }
+  if floods_terminal {
     why: LogLine = if rush_hour is none { "the sheet is a picture" } else { "the film is pictures" }
     return cli.report(cli.invalid("wrong-fish", "{why}: redirect it, or give --out a file"))
   }

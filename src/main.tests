@@ -1,5 +1,5 @@
 // These run the real main, and cut up what it saves with README.md's numbers.
-import server/scenarios { read_file_bytes, run_command, start_command }
+import server/scenarios { CommandResult, read_file_bytes, run_command, start_command }
 import ./helpers { painted }
 import ./picture { Picture }
 import ./scene
@@ -83,6 +83,8 @@ test "a bad rush hour is refused, with the option and the reason" with scenarios
     ("7 --rush 0123 --hurry -1", "--hurry must be 0 to 5"),
     ("7 --rush 0123 --hurry fast", "--hurry has to be an integer"),
     ("7 --hurry 2", "--hurry needs --rush"),
+    ("7 --rush 01230123012 --cues", "--rush takes 2 to 10 digits"),
+    ("7 --cues", "--cues needs --rush"),
   )
 
   scenarios.run(main, autostart: false, () => {
@@ -92,5 +94,35 @@ test "a bad rush hour is refused, with the option and the reason" with scenarios
       expect refused.stderr.contains(message)
       expect read_file_bytes("film.ppm") is none
     }
+  })
+}
+
+// The owner wrote these.
+const cues_02: [u8] = embed "golden/02.cues"
+const cues_0123: [u8] = embed "golden/0123.cues"
+const cues_310: [u8] = embed "golden/310.cues"
+const cues_121212: [u8] = embed "golden/121212.cues"
+
+test "the cues are the owner's, whether they're printed or saved" with scenarios {
+  (args, expected) = each(
+    ("7 --rush 02 --hurry 0 --cues", cues_02),
+    ("7 --rush 0123 --cues", cues_0123),
+    ("-3 --rush 310 --hurry 1 --swaps 2 --cues", cues_310),
+    ("11 --rush 121212 --hurry 0 --cues", cues_121212),
+  )
+
+  scenarios.run(main, autostart: false, () => {
+    expect run_command(args) == CommandResult { stdout: expected.utf8_lossy() }
+    expect run_command("{args} --out cues.txt") == CommandResult {}
+    expect read_file_bytes("cues.txt") is some(saved) and saved == expected
+  })
+}
+
+test "cues may be printed to a terminal" with scenarios {
+  scenarios.run(main, autostart: false, () => {
+    out = each("", " --out /dev/stdout")
+    process = start_command("7 --rush 0123 --cues{out}", has_terminal: true)
+    expect process.wait_for_exit(1s) == 0
+    expect process.terminal_output().contains("12 3 coach catches roe 0 19 0")
   })
 }

@@ -38,15 +38,17 @@ expect_exit 1 "$PROGRAM" 7 --out missing/sheet.ppm
 grep -q 'no such file or folder' err
 if [ -c /dev/full ]; then expect_exit 1 sh -c '"$PROGRAM" 7 > /dev/full'; fi
 
-# A film is printed or saved as a sheet is, and fails in the same ways.
+# A film is printed or saved as a sheet is, and it and its cues fail in the same ways.
 expect_exit 0 "$PROGRAM" 7 --rush 02 --out film.ppm
 [ ! -s out ]
 [ "$(wc -c < film.ppm)" -eq $((96 * (15 + 384 * 176 * 3))) ]
 expect_exit 0 "$PROGRAM" 7 --rush 02
 cmp out film.ppm
-expect_exit 1 "$PROGRAM" 7 --rush 02 --out missing/film.ppm
-grep -q 'no such file or folder' err
-if [ -c /dev/full ]; then expect_exit 1 sh -c '"$PROGRAM" 7 --rush 02 > /dev/full'; fi
+for cues in '' --cues; do
+  expect_exit 1 "$PROGRAM" 7 --rush 02 $cues --out missing/film
+  grep -q 'no such file or folder' err
+  if [ -c /dev/full ]; then expect_exit 1 sh -c "\"\$PROGRAM\" 7 --rush 02 $cues > /dev/full"; fi
+done
 
 # A save that fails partway leaves the old film whole, and nothing beside it.
 mkdir kept

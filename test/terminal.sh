@@ -60,6 +60,16 @@ for out in '' '--out /dev/stdout' '--out /dev/tty' '--out devices/stderr'; do
   expect_refused "--rush 02 $out" 'film is pictures'
 done
 
+# Cues are text, so they may go there.
+"$PROGRAM" 7 --rush 02 --cues > cues
+for out in '' '--out /dev/stdout' '--out /dev/tty' '--out devices/stderr'; do
+  on_terminal "\"\$PROGRAM\" 7 --rush 02 --cues $out"
+  if [ "$code" != 0 ] || ! tr -d '\r' < screen | cmp -s - cues; then
+    echo "--cues $out: exit code $code, and the terminal got: $(head -c 200 screen)"
+    failed=1
+  fi
+done
+
 # The same names are fine when they lead anywhere else.
 ln -sf /dev/stdout link.ppm
 for out in '' '--out /dev/stdout' '--out /dev//stdout' '--out link.ppm'; do
