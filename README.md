@@ -44,8 +44,8 @@ place shows a frame from one of the seed's four sheets.
   the loop. Before that, it shows what it would if the film had been looping forever.
 - The film lasts the fewest rounds, at least one, after which every place wears its starting topping.
 
-The longest film has 840 pictures and is 852 MB. It took 14 seconds to make, and the same 3 MB of
-memory as a film of 48 pictures that's as wide.
+The longest film has 840 pictures and is 852 MB. On four cores it took 7 seconds to make, and 10 MB of
+memory, about as much as a film of 48 pictures that's as wide.
 
 ## The cues
 With `--cues` as well, you get text in place of the film. The first line is like

@@ -1,4 +1,5 @@
 // A rush hour as a film, which is one PPM picture straight after another.
+import parallel
 import ./layout { frame_height, frame_width }
 import ./menu { Menu }
 import ./palette
@@ -14,10 +15,11 @@ pub fn play<E>(seed: Int, rush: Rush, add: fn([u8]) fails E) {
 pub fn width(rush: Rush) -> Size { rush.queue.size * frame_width }
 
 fn paint(seed: Int, rush: Rush, picture: Int) -> Picture uses nothing {
+  frames = parallel.filled_by(rush.queue.size, place => paint_frame(seed, rush.cue(place, picture)))
   var canvas = Picture(width(rush), frame_height, palette.ink)
-  for place in 0..rush.queue.size {
+  for place, frame in frames {
     area = Rect { left: place * frame_width, top: 0, width: frame_width, height: frame_height }
-    canvas.paste(paint_frame(seed, rush.cue(place, picture)), area)
+    canvas.paste(frame, area)
   }
 
   canvas
