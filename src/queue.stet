@@ -15,6 +15,15 @@ pub table BadQueue | message: LogLine {
 }
 
 pub fn parse(digits: Str) -> Queue {
+  claim succeeds
+    == (2 <= digits.size <= 10
+      and digits[0] != digits[digits.size - 1]
+      and (every digit in digits.bytes { '0' <= digit <= '3' })
+      and every place in 1..digits.size { digits[place - 1] != digits[place] })
+  claim if succeeds {
+    result.size == digits.size and every place, plate in result { plate == digits[place] - '0' }
+  }
+
   if not digits.bytes.all(digit => '0' <= digit < '0' + plate_count) { fail BadQueue.not_plates }
   if not (2 <= digits.size <= 10) { fail BadQueue.wrong_length }
   for place in 1..digits.size {

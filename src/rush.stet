@@ -1,7 +1,7 @@
 // The timetable of a rush hour: which frame of which sheet each place shows in each picture.
 import ./flight { catch_lag }
 import ./layout { Frame, frames_per_strip }
-import ./menu { Plate, Swaps, plate_count }
+import ./menu { Menu, Plate, Swaps, Topping, plate_count }
 import ./queue { Queue }
 import ./strips { Act, Strip }
 
@@ -24,6 +24,9 @@ fn Rush.owner(self, place: Int, round: Int) -> Plate {
 
 // The fewest rounds, at least one, after which every place wears its starting topping.
 fn Rush.round_count(self) -> Int {
+  claim 1 <= result <= @queue.size and @is_back_after(result)
+  claim every fewer in 1..result { not @is_back_after(fewer) }
+
   for rounds in 1..@queue.size {
     if @is_back_after(rounds) { return rounds }
   }
@@ -31,7 +34,9 @@ fn Rush.round_count(self) -> Int {
   @queue.size
 }
 
-fn Rush.is_back_after(self, rounds: Int) -> Bool {
+fn Rush.is_back_after(self, rounds: Size) -> Bool {
+  claim result == every place, plate in @queue { @owner(place, rounds) == plate }
+
   for place, plate in @queue {
     if @owner(place, rounds) != plate { return false }
   }
@@ -39,25 +44,30 @@ fn Rush.is_back_after(self, rounds: Int) -> Bool {
   true
 }
 
-pub fn Rush.picture_count(self) -> Int { @round_count() * @strips_per_round() * frames_per_strip }
+pub fn Rush.picture_count(self) -> Int {
+  claim result == @round_count() * 12 * (2 + @hurry)
+
+  @round_count() * @strips_per_round() * frames_per_strip
+}
+
+// How far a place has got since it began losing its starting topping. Earlier rounds are negative.
+data Progress { round: Int, nth_strip: Size, frame: Frame }
+
+fn Rush.progress(self, place: Int, picture: Int) -> Progress {
+  time = picture - catch_lag * (@queue.size - 1 - place)
+  played = time.floor_div(frames_per_strip)
+  Progress {
+    round: played.floor_div(@strips_per_round()),
+    nth_strip: played.floor_mod(@strips_per_round()),
+    frame: time.floor_mod(frames_per_strip),
+  }
+}
 
 // The rush hour has no beginning or end, so this takes any picture. A film is one period of it.
 pub fn Rush.cue(self, place: Int, picture: Int) -> Cue {
   require 0 <= place < @queue.size
 
-  // A place counts time from when it begins losing its starting topping.
-  time = picture - catch_lag * (@queue.size - 1 - place)
-  played = time.floor_div(frames_per_strip)
-  round = played.floor_div(@strips_per_round())
-  @cue_in_round(
-    place,
-    round,
-    played.floor_mod(@strips_per_round()),
-    time.floor_mod(frames_per_strip),
-  )
-}
-
-fn Rush.cue_in_round(self, place: Int, round: Int, nth_strip: Int, frame: Frame) -> Cue {
+  Progress { round, nth_strip, frame } = @progress(place, picture)
   plate = @queue[place]
   (lost, caught) = (@owner(place, round), @owner(place, round + 1))
 
@@ -69,4 +79,145 @@ fn Rush.cue_in_round(self, place: Int, round: Int, nth_strip: Int, frame: Frame)
   }
 
   Cue { sheet: (@swaps + plate - worn).floor_mod(plate_count), strip: Strip { plate, act }, frame }
+}
+
+// The topping that's seen in the cue's frame, where `menu` is sheet 0's.
+fn Cue.topping(self, menu: Menu) -> Topping { @strip.topping(menu.swapped(@sheet)) }
+
+// The picture in which a place begins a round.
+spec fn Rush.start_of(self, place: Int, round: Int) -> Int {
+  6 * (@queue.size - 1 - place) + 12 * (2 + @hurry) * round
+}
+
+// A round is a loss, a catch and the hurrying loops, and the first loss is on the starting sheet.
+pub proof fn rounds_run_on_time(rush: Rush, place: Int, round: Int, elapsed: Int) {
+  require 0 <= place < rush.queue.size and 0 <= round < rush.queue.size
+  require 0 <= elapsed < 12 * (2 + rush.hurry)
+
+  spec cue = rush.cue(place, rush.start_of(place, round) + elapsed)
+  claim cue.frame == elapsed % 12
+  claim match cue.strip.act {
+    :losing => elapsed < 12
+    :catching(_) => 12 <= elapsed < 24
+    :hurrying => 24 <= elapsed
+  }
+
+  claim if round == 0 and elapsed < 12 { cue.sheet == rush.swaps }
+
+  progress_in_round(rush, place, round, elapsed)
+}
+
+proof fn progress_in_round(rush: Rush, place: Int, round: Int, elapsed: Int) {
+  require 0 <= place < rush.queue.size and 0 <= round < rush.queue.size
+  require 0 <= elapsed < 12 * (2 + rush.hurry)
+  claim rush.progress(place, rush.start_of(place, round) + elapsed)
+      == Progress { round, nth_strip: elapsed / 12, frame: elapsed % 12 } by {
+    cases rush.hurry
+  }
+}
+
+// A place loses the topping that has reached it by this round, and then has the next round's.
+proof fn shows_owners_topping(menu: Menu, rush: Rush, place: Int, picture: Size) {
+  require 0 <= place < rush.queue.size
+
+  spec at = rush.progress(place, picture)
+  spec owner = rush.owner(place, if at.nth_strip == 0 { at.round } else { at.round + 1 })
+  claim rush.cue(place, picture).topping(menu)
+    == menu.commuters[(owner - rush.swaps).floor_mod(plate_count)].topping
+}
+
+// A topping is flying out of a place just when it's flying into the next, and it's the same one.
+pub proof fn neighbors_hand_over(menu: Menu, rush: Rush, place: Int, picture: Int) {
+  require 0 <= place < rush.queue.size - 1 and 0 <= picture < rush.picture_count()
+
+  spec left = rush.cue(place, picture)
+  spec right = rush.cue(place + 1, picture)
+  spec is_leaving = left.strip.act == :losing and left.frame >= catch_lag
+  claim right.frame == (left.frame + catch_lag) % frames_per_strip
+  claim is_leaving == (right.strip.act is :catching(_) and right.frame < catch_lag)
+  claim if is_leaving { right.topping(menu) == left.topping(menu) }
+
+  shows_owners_topping(menu, rush, place, picture)
+  shows_owners_topping(menu, rush, place + 1, picture)
+  prove if is_leaving {
+    rush.progress(place, picture).round == rush.progress(place + 1, picture).round
+  } by {
+    cases rush.hurry
+  }
+}
+
+// The leftmost place catches what the rightmost lost in the same round.
+pub proof fn ends_hand_over(menu: Menu, rush: Rush, round: Int) {
+  require 0 <= round < rush.queue.size
+
+  spec last = rush.queue.size - 1
+  spec thrown = rush.start_of(last, round)
+  spec caught = rush.start_of(0, round) + frames_per_strip
+  claim rush.cue(0, caught).topping(menu) == rush.cue(last, thrown).topping(menu)
+
+  progress_in_round(rush, last, round, 0)
+  progress_in_round(rush, 0, round, frames_per_strip)
+  shows_owners_topping(menu, rush, last, thrown)
+  shows_owners_topping(menu, rush, 0, caught)
+}
+
+// A place plays whole strips of its own plate, and only changes topping from a loss to a catch.
+pub proof fn plays_on(menu: Menu, rush: Rush, place: Int, picture: Int) {
+  require 0 <= place < rush.queue.size and 0 <= picture < rush.picture_count()
+
+  spec now = rush.cue(place, picture)
+  spec next = rush.cue(place, picture + 1)
+  claim now.strip.plate == rush.queue[place]
+  claim now.strip.act != :catching(now.strip.plate)
+  claim next.frame == (now.frame + 1) % frames_per_strip
+  claim if next.frame > 0 {
+    next.sheet == now.sheet and next.strip == now.strip
+  } else if now.strip.act == :losing {
+    next.strip.act is :catching(_) and next.sheet == now.sheet
+  } else {
+    next.strip.act is :hurrying | :losing and next.topping(menu) == now.topping(menu)
+  }
+
+  spec from = rush.progress(place, picture)
+  spec to = rush.progress(place, picture + 1)
+  prove if to.frame > 0 {
+    to.round == from.round and to.nth_strip == from.nth_strip
+  } else if from.nth_strip <= rush.hurry {
+    to.round == from.round and to.nth_strip == from.nth_strip + 1
+  } else {
+    to.round == from.round + 1 and to.nth_strip == 0
+  } by {
+    cases rush.hurry
+  }
+
+  shows_owners_topping(menu, rush, place, picture)
+  shows_owners_topping(menu, rush, place, picture + 1)
+}
+
+// The picture that would come after the last is the first.
+pub proof fn film_loops(rush: Rush, place: Int) {
+  require 0 <= place < rush.queue.size
+  claim rush.cue(place, rush.picture_count()) == rush.cue(place, 0)
+
+  spec first = rush.progress(place, 0)
+  prove rush.progress(place, rush.picture_count())
+      == Progress { ..first, round: first.round + rush.round_count() } by {
+    cases rush.hurry
+  }
+
+  owners_repeat(rush, place, first.round)
+  owners_repeat(rush, place, first.round + 1)
+}
+
+// The bound on `round` only keeps the sums from overflowing.
+proof fn owners_repeat(rush: Rush, place: Int, round: Int) {
+  require 0 <= place < rush.queue.size and -100 <= round <= 100
+  claim rush.owner(place, round + rush.round_count()) == rush.owner(place, round)
+
+  spec origin = (place - round).floor_mod(rush.queue.size)
+  prove rush.owner(origin, rush.round_count()) == rush.queue[origin]
+  prove (origin - rush.round_count()).floor_mod(rush.queue.size)
+      == (place - round - rush.round_count()).floor_mod(rush.queue.size) by {
+    cases rush.queue.size
+  }
 }

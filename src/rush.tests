@@ -1,5 +1,4 @@
 import ./helpers { random_rush }
-import ./menu { Menu, Topping }
 
 test "a film lasts the fewest rounds that bring every topping back" {
   (digits, rounds) = each(
