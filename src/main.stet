@@ -60,7 +60,7 @@ fn Options.write(self, rush_hour: Rush?) {
 }
 
 fn main() -> u8 {
-  // The seed and the swaps are all that decide what's painted.
+  // The seed and the swaps are all that decide what's painted on a sheet.
   claim before sheet.paint(menu) {
     any cli.read<Options>(_, _, _, _, _) returned asked {
       identical(menu, Menu(asked.seed).swapped(asked.swaps))

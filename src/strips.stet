@@ -30,6 +30,7 @@ pub fn strip_in(row: Row) -> Strip {
 
 pub fn Strip.row(self) -> Row {
   require @act != :catching(@plate)
+  claim strip_in(result) == self
 
   nth = match @act {
     :hurrying => 0
