@@ -111,9 +111,7 @@ proof fn progress_in_round(rush: Rush, place: Int, round: Int, elapsed: Int) {
   require 0 <= place < rush.queue.size and 0 <= round < rush.queue.size
   require 0 <= elapsed < 12 * (2 + rush.hurry)
   claim rush.progress(place, rush.start_of(place, round) + elapsed)
-      == Progress { round, nth_strip: elapsed / 12, frame: elapsed % 12 } by {
-    cases rush.hurry
-  }
+    == Progress { round, nth_strip: elapsed / 12, frame: elapsed % 12 }
 }
 
 // A place loses the topping that has reached it by this round, and then has the next round's.
@@ -155,6 +153,7 @@ pub proof fn ends_hand_over(menu: Menu, rush: Rush, round: Int) {
   spec caught = rush.start_of(0, round) + frames_per_strip
   claim rush.cue(0, caught).topping(menu) == rush.cue(last, thrown).topping(menu)
 
+  // Both cues show the same owner's topping.
   progress_in_round(rush, last, round, 0)
   progress_in_round(rush, 0, round, frames_per_strip)
   shows_owners_topping(menu, rush, last, thrown)
@@ -205,6 +204,7 @@ pub proof fn film_loops(rush: Rush, place: Int) {
     cases rush.hurry
   }
 
+  // A cue depends on its round only through what's lost and what's caught.
   owners_repeat(rush, place, first.round)
   owners_repeat(rush, place, first.round + 1)
 }
@@ -215,9 +215,6 @@ proof fn owners_repeat(rush: Rush, place: Int, round: Int) {
   claim rush.owner(place, round + rush.round_count()) == rush.owner(place, round)
 
   spec origin = (place - round).floor_mod(rush.queue.size)
-  prove rush.owner(origin, rush.round_count()) == rush.queue[origin]
   prove (origin - rush.round_count()).floor_mod(rush.queue.size)
-      == (place - round - rush.round_count()).floor_mod(rush.queue.size) by {
-    cases rush.queue.size
-  }
+    == (place - round - rush.round_count()).floor_mod(rush.queue.size)
 }
