@@ -1,4 +1,4 @@
-import ./helpers { painted, random_rush }
+import ./helpers { is_same_paint, painted, random_rush }
 import ./scene
 
 test "each place shows its cue's frame, pixel for pixel" (seed: Int, at: u16) {
@@ -24,4 +24,30 @@ test "a film stops at the first picture that can't be written" {
   }) fails DiskFull {}
 
   expect offered == 2
+}
+
+test "a topping is whole as it crosses between places, which may be from different sheets" (
+  seed: Int,
+  at: u8,
+) {
+  rush = random_rush(seed)
+  place = at % (rush.queue.size - 1)
+
+  // It's astride the edge in frame 8 of the losing strip.
+  picture = (6 * (rush.queue.size - 1 - place) + 12 * (2 + rush.hurry) + 8) % rush.picture_count()
+  (cue, shown) = (rush.cue(place, picture), paint(seed, rush, picture))
+  whole = scene.airborne(Menu(seed).swapped(cue.sheet), cue.strip, cue.frame)
+
+  // Where the topping is opaque, it looks the same on any board.
+  on_white = painted(whole, 384, palette.white)
+  var compared = [0, 0]
+  for y, pixels in painted(whole, 384, palette.shadow).rows {
+    for x, expected in pixels {
+      if expected != on_white.rows[y][x] { continue }
+      expect is_same_paint(shown.rows[y][192 * place + x], expected)
+      compared[x / 192] += 1
+    }
+  }
+
+  expect compared.all(count => count > 100)
 }
