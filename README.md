@@ -84,9 +84,24 @@ stop where a position or a pose is turned into brush strokes.
 - **The seed and the swaps.** The sheet is painted from the menu for the seed and the `--swaps` that
   were given, with no clock, file or other input. A swap moves each topping N plates on, as above,
   and changes nothing else on the menu but the sheet's number.
+- **The queue.** A queue is accepted just when it follows the rules above, and is read digit for
+  digit.
+- **A film's timetable.** For every queue, `--hurry` and `--swaps`, this is about which frame of
+  which sheet a place is given:
+  - Each place plays whole strips of its own plate, in the rounds and at the times above, and its
+    first loss is from the sheet that `--swaps` names.
+  - A place is in losing frames 6 to 11 just when the place on its right is in catching frames 0 to
+    5, of the same topping. The leftmost catches what the rightmost lost in the same round.
+  - A catch is from the sheet of the loss before it, and is of another plate's topping. The place
+    then keeps that topping until it has lost it.
+  - The film has the fewest rounds that bring every topping back, and the picture that would follow
+    its last is its first.
+- **A film's pictures.** Each place holds, pixel for pixel, the frame that the timetable gives it,
+  just as that sheet does. That the options reach the timetable, that every picture is written in
+  order, and what the cue list says, are only tested.
 
 ## What's only tested
-Most of these are tried on generated seeds. Those marked † use one or two fixed seeds.
+Most of these are tried on generated seeds. Those marked † use a few fixed seeds.
 - The saved file has every label and frame where this page says, in the swapped toppings.†
 - A strip shows its own topping and no other. Two frames side by side show one whole topping, and no
   other edge cuts a topping or a commuter.
@@ -107,9 +122,16 @@ Most of these are tried on generated seeds. Those marked † use one or two fixe
   that sheet in.
 - The menu always has salmon, omelette, roe and a special, and exactly one egg is late.
 - The sheet is refused if it would reach a terminal, by any of some fifty names and links.†
+- A film is refused on a terminal too, and cues aren't. A bad option's message names it and says why.†
+- Cutting up the four sheets as the cues say gives exactly the film, for three films, one of them as
+  large as can be.† The cues for four queues are the owner's, byte for byte.†
+- The timetable agrees with one made by passing the toppings along by hand, and a topping is whole as
+  it crosses between two places of a film.
+- A film stops at a failed write, and a failed save leaves the old file.†
 - The exit codes are right, and seed 7's sheet still has the checksum that's in test/run.sh.†
 
 Nothing checks that the pictures look good, so look at a sheet before you change that checksum.
+A film's memory was only measured by hand.
 
 ## What's checked as it runs
 It isn't proved that the program never panics. An index or a sum that the compiler can't prove safe
