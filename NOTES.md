@@ -1,7 +1,9 @@
 # Notes
 
 ## Open questions
-None.
+- May `--wear` name one topping for two neighboring places, or for the first and the last? The ticket
+  lets a topping be named more than once, but one of those two places would catch what it had just
+  lost, which breaks rule 8, and no sheet has a strip for that. So for now such a list is refused.
 
 ## Rules that must always hold
 1. A topping that flies out of one strip enters any catching strip at the same height and tilt.
@@ -18,6 +20,9 @@ None.
    follows the one before.
 10. Cutting up the sheets as the cues say gives exactly the film.
 11. Memory doesn't grow with a film's length.
+12. In the round that the rightmost place begins in picture 0, each place loses the topping that
+    `--wear` names for it.
+13. Naming the toppings that a `--swaps` would have given makes exactly that film and its cues.
 
 ## Other rules
 - Frames are opaque, since PPM has no transparency. Each has its own stretch of belt on a flat board.
@@ -28,5 +33,9 @@ None.
   argument, exits with 2 and writes nothing.
 - A bad queue, a bad `--hurry`, and `--hurry` or `--cues` without `--rush` are bad arguments, even if
   `--hurry` is given its default. The message names the option that's wrong or missing, and says why.
+- So are a bad `--wear` list, whose message names `--wear` and says why, and `--wear` without `--rush`
+  or with any `--swaps`, even 0, whose messages name both options.
+- The message for an unknown name lists the seed's four toppings, whatever else is wrong with the
+  list. An empty name, as after a last comma, is unknown. A bad queue is reported before a bad list.
 - A sheet, a film or cues that can't be written exit with 1, or quietly with 141 if a pipe's reader
   has gone.
