@@ -18,7 +18,7 @@ type DiskFull {}
 
 test "a film stops at the first picture that can't be written" {
   var offered = 0
-  expect play(7, Rush { queue: [0, 2], hurry: 2, swaps: 0 }, _ => {
+  expect play(7, Rush.from_sheet([0, 2], hurry: 2, swaps: 0), _ => {
     offered += 1
     if offered == 2 { fail DiskFull {} }
   }) fails DiskFull {}

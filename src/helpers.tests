@@ -5,6 +5,7 @@ import ./geometry { Point, point }
 import ./layout { frame_height, frame_width }
 import ./menu { Plate, Topping }
 import ./picture { Color, Picture, rgb }
+import ./queue { Queue }
 import ./raster
 import ./rush { Rush }
 
@@ -43,17 +44,26 @@ pub fn middle(points: [Point]) -> Point {
   point(points.sum(spot => spot.x), points.sum(spot => spot.y)) / F64(points.size)
 }
 
-// Long lists are seldom queues by chance, so this builds one, with every length as likely.
-pub fn random_rush(seed: Int) -> Rush {
-  var rng = random.new(seed)
+// Long lists are seldom queues by chance, so this builds one.
+fn random_queue(edit rng: random.Rng, size: Size) -> Queue {
   var plates: List<Plate> = [rng.below(4)]
-  last = rng.between(1, 9)
-  while plates.size <= last {
+  while plates.size < size {
     plate = rng.below(4)
-    if plate != plates[plates.size - 1] and (plates.size < last or plate != plates[0]) {
+    if plate != plates[plates.size - 1] and (plates.size < size - 1 or plate != plates[0]) {
       plates.push(plate)
     }
   }
 
-  Rush { queue: plates, hurry: rng.below(6), swaps: rng.below(4) }
+  plates
+}
+
+// Every length is as likely, and the toppings have nothing to do with the plates.
+pub fn random_rush(seed: Int) -> Rush {
+  var rng = random.new(seed)
+  size = rng.between(2, 10)
+  Rush {
+    queue: random_queue(edit rng, size),
+    hurry: rng.below(6),
+    owners: random_queue(edit rng, size),
+  }
 }

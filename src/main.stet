@@ -31,7 +31,7 @@ Options is cli.Cli {
 
 fn Options.rush_hour(self) -> Rush? {
   plates = queue.parse(try @rush) catch e { fail cli.invalid("wrong-fish", "--rush {e.message}") }
-  Rush { queue: plates, hurry: @hurry else default_hurry, swaps: @swaps }
+  Rush.from_sheet(plates, @hurry else default_hurry, @swaps)
 }
 
 // Whether pixels would end up on a terminal.

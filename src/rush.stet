@@ -8,8 +8,16 @@ import ./strips { Act, Strip }
 // How many hurrying loops there are in a round.
 pub type Hurry = Int where 0 <= it <= 5
 
-// Plates start in the toppings of the sheet that `swaps` names.
-pub data Rush { queue: Queue, hurry: Hurry, swaps: Swaps }
+// A topping's owner is the plate that has it on sheet 0, and `owners` gives each place's starting
+// topping by its owner. That's a queue too, so that nobody catches what they just lost.
+pub data Rush { queue: Queue, hurry: Hurry, owners: Queue } where owners.size == queue.size
+
+// Starts the plates in the toppings of the sheet that `swaps` names.
+pub fn Rush.from_sheet(queue: Queue, hurry: Hurry, swaps: Swaps) -> Rush {
+  claim result.queue == queue and result.hurry == hurry
+
+  Rush { queue, hurry, owners: queue.map(plate => Plate((plate - swaps).floor_mod(plate_count))) }
+}
 
 // One frame of one of a seed's four sheets.
 pub data Cue { sheet: Swaps, strip: Strip, frame: Frame }
@@ -17,9 +25,9 @@ pub data Cue { sheet: Swaps, strip: Strip, frame: Frame }
 // A round is a losing strip, a catching strip, and then the hurrying loops.
 fn Rush.strips_per_round(self) -> Int { 2 + @hurry }
 
-// Whose starting topping a place loses in a round. Each round passes them all one place on.
+// Whose topping a place loses in a round. Each round passes them all one place on.
 fn Rush.owner(self, place: Int, round: Int) -> Plate {
-  @queue[(place - round).floor_mod(@queue.size)]
+  @owners[(place - round).floor_mod(@queue.size)]
 }
 
 // The fewest rounds, at least one, after which every place wears its starting topping.
@@ -35,10 +43,10 @@ fn Rush.round_count(self) -> Int {
 }
 
 fn Rush.is_back_after(self, rounds: Size) -> Bool {
-  claim result == every place, plate in @queue { @owner(place, rounds) == plate }
+  claim result == every place, first in @owners { @owner(place, rounds) == first }
 
-  for place, plate in @queue {
-    if @owner(place, rounds) != plate { return false }
+  for place, first in @owners {
+    if @owner(place, rounds) != first { return false }
   }
 
   true
@@ -78,7 +86,7 @@ pub fn Rush.cue(self, place: Int, picture: Int) -> Cue {
     else => (caught, Act.hurrying)
   }
 
-  Cue { sheet: (@swaps + plate - worn).floor_mod(plate_count), strip: Strip { plate, act }, frame }
+  Cue { sheet: (plate - worn).floor_mod(plate_count), strip: Strip { plate, act }, frame }
 }
 
 // The topping that's seen in the cue's frame, where `menu` is sheet 0's.
@@ -89,7 +97,7 @@ spec fn Rush.start_of(self, place: Int, round: Int) -> Int {
   6 * (@queue.size - 1 - place) + 12 * (2 + @hurry) * round
 }
 
-// A round is a loss, a catch and the hurrying loops, and the first loss is on the starting sheet.
+// A round is a loss, a catch and the hurrying loops.
 pub proof fn rounds_run_on_time(rush: Rush, place: Int, round: Int, elapsed: Int) {
   require 0 <= place < rush.queue.size and 0 <= round < rush.queue.size
   require 0 <= elapsed < 12 * (2 + rush.hurry)
@@ -102,9 +110,17 @@ pub proof fn rounds_run_on_time(rush: Rush, place: Int, round: Int, elapsed: Int
     :hurrying => 24 <= elapsed
   }
 
-  claim if round == 0 and elapsed < 12 { cue.sheet == rush.swaps }
-
   progress_in_round(rush, place, round, elapsed)
+}
+
+// With `--swaps`, each place's first loss is on that sheet.
+pub proof fn starts_on_sheet(queue: Queue, hurry: Hurry, swaps: Swaps, place: Int, frame: Frame) {
+  require 0 <= place < queue.size
+
+  spec rush = Rush.from_sheet(queue, hurry, swaps)
+  claim rush.cue(place, rush.start_of(place, 0) + frame).sheet == swaps
+
+  progress_in_round(rush, place, 0, frame)
 }
 
 proof fn progress_in_round(rush: Rush, place: Int, round: Int, elapsed: Int) {
@@ -120,8 +136,7 @@ proof fn shows_owners_topping(menu: Menu, rush: Rush, place: Int, picture: Size)
 
   spec at = rush.progress(place, picture)
   spec owner = rush.owner(place, if at.nth_strip == 0 { at.round } else { at.round + 1 })
-  claim rush.cue(place, picture).topping(menu)
-    == menu.commuters[(owner - rush.swaps).floor_mod(plate_count)].topping
+  claim rush.cue(place, picture).topping(menu) == menu.commuters[owner].topping
 }
 
 // A topping is flying out of a place just when it's flying into the next, and it's the same one.
