@@ -1,0 +1,46 @@
+// The toppings that `--wear` names for a film's places, from left to right.
+import ./menu { Menu, Plate, Topping }
+import ./queue { Queue }
+
+pub type BadList =
+  | not_on_menu(name: Text, toppings: List<Topping>)
+  | wrong_length(place_count: Size, name_count: Size)
+  | same_neighbors
+  | same_ends
+
+pub fn BadList.message(self) -> LogLine {
+  match self {
+    :not_on_menu(name, toppings) => {
+      var line: LogLine = "names {name}, which isn't on this seed's menu:"
+      for nth, topping in toppings {
+        line.add(if nth == 0 { " {topping.name}" } else { ", {topping.name}" })
+      }
+
+      line
+    }
+    :wrong_length(place_count, name_count) =>
+      "takes one name for each of the {place_count} places, but has {name_count}"
+    :same_neighbors => "needs neighboring names to differ, or a plate would catch what it just lost"
+    :same_ends =>
+      "needs its first and last names to differ, or a plate would catch what it just lost"
+  }
+}
+
+// Gives each place's topping by the plate that has it on `menu`.
+pub fn parse(list: Str, menu: Menu, place_count: Size) -> Queue {
+  require 2 <= place_count <= 10
+
+  owners = list.split(',').map(name => owner_of(name, menu))
+  if owners.size != place_count { fail BadList.wrong_length(place_count, owners.size) }
+  for place in 1..owners.size {
+    if owners[place - 1] == owners[place] { fail BadList.same_neighbors }
+  }
+
+  if owners[0] == owners[owners.size - 1] { fail BadList.same_ends }
+  owners
+}
+
+fn owner_of(name: Str, menu: Menu) -> Plate {
+  menu.commuters.find_where(commuter => commuter.topping.name == name)
+    else fail BadList.not_on_menu(name, menu.commuters.map(commuter => commuter.topping))
+}
