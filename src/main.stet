@@ -6,32 +6,43 @@ import ./menu { Menu, Swaps }
 import ./queue
 import ./rush { Hurry, Rush }
 import ./sheet
+import ./wear
 
 const default_hurry = 2
 
 // Paints a PPM sprite sheet, or a looping film, of sushi that take a conveyor junction too fast.
 data Options {
-  seed: Int,         // a signed 64-bit number, which picks the menu and the commuters
-  swaps: Swaps = 0,  // start with every topping passed N plates along
-  rush: Text?,       // make a film of these 2 to 10 plates, each 0 to 3, as in 0123
-  hurry: Hurry?,     // hurry for N loops in each round of the film, instead of 2
-  cues: Bool,        // list the film's cues instead of painting it
-  out: cli.File?,    // save it here instead of printing it
+  seed: Int,       // a signed 64-bit number, which picks the menu and the commuters
+  swaps: Swaps?,   // start with every topping passed N plates along, instead of 0
+  rush: Text?,     // make a film of these 2 to 10 plates, each 0 to 3, as in 0123
+  wear: Text?,     // start the film's places in these toppings, as in roe,salmon
+  hurry: Hurry?,   // hurry for N loops in each round of the film, instead of 2
+  cues: Bool,      // list the film's cues instead of painting it
+  out: cli.File?,  // save it here instead of printing it
 }
-  where hurry is none or rush is not none, "--hurry needs --rush, since only a film has rounds",
+  where wear is none or swaps is none, "--wear and --swaps can't both say what a --rush starts in",
+    wear is none or rush is not none, "--wear needs --rush, since only a film has places",
+    hurry is none or rush is not none, "--hurry needs --rush, since only a film has rounds",
     not cues or rush is not none, "--cues needs --rush, since only a film has cues"
 
 Options is cli.Cli {
   seed as "SEED",
   swaps as "--swaps N",
   rush as "--rush QUEUE",
+  wear as "--wear LIST",
   hurry as "--hurry N",
   out as "-o --out FILE"
 }
 
 fn Options.rush_hour(self) -> Rush? {
   plates = queue.parse(try @rush) catch e { fail cli.invalid("wrong-fish", "--rush {e.message}") }
-  Rush.from_sheet(plates, @hurry else default_hurry, @swaps)
+  hurry = @hurry else default_hurry
+  list = @wear else return Rush.from_sheet(plates, hurry, @swaps else 0)
+  owners = wear.parse(list, Menu(@seed), plates.size) catch e {
+    fail cli.invalid("wrong-fish", "--wear {e.message()}")
+  }
+
+  Rush { queue: plates, hurry, owners }
 }
 
 // Whether pixels would end up on a terminal.
@@ -51,7 +62,7 @@ fn Options.write(self, rush_hour: Rush?) {
   out = @out?.path()
   match rush_hour {
     none => {
-      file = sheet.paint(Menu(@seed).swapped(@swaps)).ppm()
+      file = sheet.paint(Menu(@seed).swapped(@swaps else 0)).ppm()
       io.save_or_print(out, add => add(file))
     }
     some(rush) if @cues => io.save_or_print(out, add => add(cues.list(@seed, rush)))
@@ -63,7 +74,7 @@ fn main() -> u8 {
   // The seed and the swaps are all that decide what's painted on a sheet.
   claim before sheet.paint(menu) {
     any cli.read<Options>(_, _, _, _, _) returned asked {
-      identical(menu, Menu(asked.seed).swapped(asked.swaps))
+      identical(menu, Menu(asked.seed).swapped(asked.swaps else 0))
     }
   }
 

@@ -85,6 +85,20 @@ test "a bad rush hour is refused, with the option and the reason" with scenarios
     ("7 --hurry 2", "--hurry needs --rush"),
     ("7 --rush 01230123012 --cues", "--rush takes 2 to 10 digits"),
     ("7 --cues", "--cues needs --rush"),
+    ("7 --rush 012 --wear salmon,roe --cues", "--wear takes one name for each of the 3 places"),
+    ("7 --rush 02 --wear salmon,roe,omelette", "each of the 2 places, but has 3"),
+    ("7 --rush 02 --wear salmon,prawn", "--wear names prawn, which isn't on this seed's menu"),
+    ("7 --rush 02 --wear tuna", "menu: salmon, mackerel, roe, omelette"),
+    ("7 --rush 02 --wear=", `--wear names "", which isn't`),
+    ("7 --rush 012 --wear roe,roe,salmon", "--wear needs neighboring names to differ"),
+    ("7 --rush 012 --wear roe,salmon,roe", "--wear needs its first and last names to differ"),
+    ("7 --rush 00 --wear salmon,roe", "--rush needs neighboring digits to differ"),
+    ("7 --rush 010 --wear tuna", "--rush needs its first and last digits to differ"),
+    ("7 --wear salmon,roe", "--wear needs --rush"),
+    ("7 --wear salmon,roe --hurry 1 --cues", "--wear needs --rush"),
+    ("7 --rush 02 --swaps 0 --wear roe,salmon --cues", "--wear and --swaps can't both"),
+    ("7 --rush 02 --wear roe,salmon --swaps 3", "--wear and --swaps can't both"),
+    ("7 --wear roe,salmon --swaps 1", "--wear and --swaps can't both say what a --rush"),
   )
 
   scenarios.run(main, autostart: false, () => {
@@ -102,6 +116,10 @@ const cues_02: [u8] = embed "golden/02.cues"
 const cues_0123: [u8] = embed "golden/0123.cues"
 const cues_310: [u8] = embed "golden/310.cues"
 const cues_121212: [u8] = embed "golden/121212.cues"
+const cues_02_wear: [u8] = embed "golden/02-wear.cues"
+const cues_0101_wear: [u8] = embed "golden/0101-wear.cues"
+const cues_0123_wear: [u8] = embed "golden/0123-wear.cues"
+const cues_310_wear: [u8] = embed "golden/310-wear.cues"
 
 test "the cues are the owner's, whether they're printed or saved" with scenarios {
   (args, expected) = each(
@@ -109,6 +127,10 @@ test "the cues are the owner's, whether they're printed or saved" with scenarios
     ("7 --rush 0123 --cues", cues_0123),
     ("-3 --rush 310 --hurry 1 --swaps 2 --cues", cues_310),
     ("11 --rush 121212 --hurry 0 --cues", cues_121212),
+    ("7 --rush 02 --hurry 0 --wear omelette,mackerel --cues", cues_02_wear),
+    ("7 --rush 0101 --hurry 0 --wear salmon,roe,omelette,mackerel --cues", cues_0101_wear),
+    ("11 --rush 0123 --hurry 1 --wear prawn,salmon,prawn,salmon --cues", cues_0123_wear),
+    ("-3 --rush 310 --wear roe,salmon,octopus --cues", cues_310_wear),
   )
 
   scenarios.run(main, autostart: false, () => {
