@@ -43,6 +43,8 @@ def check(seed, options):
 
 check("-3", "--rush 310 --hurry 1 --swaps 2")
 check("11", "--rush 1212121212 --hurry 0")
+check("7", "--rush 0101 --hurry 1 --wear salmon,roe,omelette,mackerel")
+check("7", "--rush 0123012312 --hurry 0 --wear " + ",".join(["roe", "salmon"] * 5))
 
 # No film is larger than this one.
 check("-9223372036854775808", "--rush 0123012312 --hurry 5 --swaps 3")

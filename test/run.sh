@@ -50,6 +50,11 @@ for cues in '' --cues; do
   if [ -c /dev/full ]; then expect_exit 1 sh -c "\"\$PROGRAM\" 7 --rush 02 $cues > /dev/full"; fi
 done
 
+# Naming the toppings of a sheet makes that sheet's film.
+expect_exit 0 "$PROGRAM" 7 --rush 013 --hurry 0 --swaps 1 --out swapped.ppm
+expect_exit 0 "$PROGRAM" 7 --rush 013 --hurry 0 --wear omelette,salmon,roe
+cmp out swapped.ppm
+
 # A save that fails partway leaves the old film whole, and nothing beside it.
 mkdir kept
 cp film.ppm kept
