@@ -57,7 +57,16 @@ const glazes = [
   rgb(0xf59ab5),
 ]
 
+// No two plates have the same topping.
+pub spec fn Menu.is_varied(self) -> Bool {
+  every a in 0..plate_count {
+    every b in 0..a { @commuters[a].topping != @commuters[b].topping }
+  }
+}
+
 pub fn Menu.new(seed: Int) -> Menu {
+  claim result.is_varied()
+
   var rng = random.new(seed)
   special = specials[rng.below(specials.size)]
   var toppings: List<Topping> = [:salmon, :omelette, :roe, special]

@@ -113,6 +113,27 @@ pub proof fn rounds_run_on_time(rush: Rush, place: Int, round: Int, elapsed: Int
   progress_in_round(rush, place, round, elapsed)
 }
 
+// In the round that the rightmost place begins in picture 0, each place loses its starting topping.
+pub proof fn first_loss(menu: Menu, rush: Rush, place: Int, frame: Frame) {
+  require 0 <= place < rush.queue.size
+
+  spec cue = rush.cue(place, rush.start_of(place, 0) + frame)
+  claim cue.strip.act == :losing
+  claim cue.topping(menu) == menu.commuters[rush.owners[place]].topping
+
+  progress_in_round(rush, place, 0, frame)
+}
+
+// Starting in the toppings that a sheet gives the plates is the same as starting from that sheet.
+pub proof fn same_toppings_same_rush(menu: Menu, rush: Rush, swaps: Swaps) {
+  require menu.is_varied()
+  require every place, plate in rush.queue {
+    menu.commuters[rush.owners[place]].topping == menu.swapped(swaps).commuters[plate].topping
+  }
+
+  claim rush == Rush.from_sheet(rush.queue, rush.hurry, swaps)
+}
+
 // With `--swaps`, each place's first loss is on that sheet.
 pub proof fn starts_on_sheet(queue: Queue, hurry: Hurry, swaps: Swaps, place: Int, frame: Frame) {
   require 0 <= place < queue.size
@@ -206,6 +227,18 @@ pub proof fn plays_on(menu: Menu, rush: Rush, place: Int, picture: Int) {
 
   shows_owners_topping(menu, rush, place, picture)
   shows_owners_topping(menu, rush, place, picture + 1)
+}
+
+// Nobody catches the topping that they just lost.
+pub proof fn catches_another(menu: Menu, rush: Rush, place: Int, picture: Int) {
+  require menu.is_varied()
+  require 0 <= place < rush.queue.size and 0 <= picture < rush.picture_count()
+
+  spec now = rush.cue(place, picture)
+  spec next = rush.cue(place, picture + 1)
+  claim if now.strip.act == :losing and next.frame == 0 { next.topping(menu) != now.topping(menu) }
+
+  plays_on(menu, rush, place, picture)
 }
 
 // The picture that would come after the last is the first.

@@ -30,6 +30,19 @@ pub fn BadList.message(self) -> LogLine {
 pub fn parse(list: Str, menu: Menu, place_count: Size) -> Queue {
   require 2 <= place_count <= 10
 
+  spec names = list.split(',').list()
+  claim succeeds
+    == (names.size == place_count
+      and (every name in names {
+        any commuter in menu.commuters { commuter.topping.name == name }
+      })
+      and names[0] != names[place_count - 1]
+      and every place in 1..place_count { names[place - 1] != names[place] })
+  claim if succeeds {
+    result.size == place_count
+      and every place, owner in result { menu.commuters[owner].topping.name == names[place] }
+  }
+
   owners = list.split(',').map(name => owner_of(name, menu))
   if owners.size != place_count { fail BadList.wrong_length(place_count, owners.size) }
   for place in 1..owners.size {
