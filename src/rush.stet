@@ -120,8 +120,6 @@ pub proof fn first_loss(menu: Menu, rush: Rush, place: Int, frame: Frame) {
   spec cue = rush.cue(place, rush.start_of(place, 0) + frame)
   claim cue.strip.act == :losing
   claim cue.topping(menu) == menu.commuters[rush.owners[place]].topping
-
-  progress_in_round(rush, place, 0, frame)
 }
 
 // Starting in the toppings that a sheet gives the plates is the same as starting from that sheet.
@@ -140,8 +138,6 @@ pub proof fn starts_on_sheet(queue: Queue, hurry: Hurry, swaps: Swaps, place: In
 
   spec rush = Rush.from_sheet(queue, hurry, swaps)
   claim rush.cue(place, rush.start_of(place, 0) + frame).sheet == swaps
-
-  progress_in_round(rush, place, 0, frame)
 }
 
 proof fn progress_in_round(rush: Rush, place: Int, round: Int, elapsed: Int) {
@@ -171,6 +167,7 @@ pub proof fn neighbors_hand_over(menu: Menu, rush: Rush, place: Int, picture: In
   claim is_leaving == (right.strip.act is :catching(_) and right.frame < catch_lag)
   claim if is_leaving { right.topping(menu) == left.topping(menu) }
 
+  // Both places are in the same round, so both cues show the same owner's topping.
   shows_owners_topping(menu, rush, place, picture)
   shows_owners_topping(menu, rush, place + 1, picture)
   prove if is_leaving {
