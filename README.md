@@ -9,6 +9,7 @@ the strips as an endless rush hour, in a looping film or a list of cues for a ga
     tmp/main 7 --swaps 1 > swapped.ppm
     tmp/main 7 --rush 0123 --out film.ppm
     tmp/main 7 --rush 0123 --cues
+    tmp/main 7 --rush 0101 --wear salmon,roe,omelette,mackerel --out film.ppm
 
 The seed is a whole number from −2⁶³ to 2⁶³ − 1. It picks four commuters, their plates and gaits, the
 color of the board, and the special (prawn, octopus or mackerel) that joins the salmon, omelette and
@@ -39,10 +40,17 @@ place shows a frame from one of the seed's four sheets.
 - In a round, each place loses its topping, catches the one from the place on its left, and hurries
   in that for `--hurry N` loops (0 to 5, and 2 by default). The leftmost place catches what the
   rightmost lost in the same round, which comes in over the left edge.
-- Plates start in the toppings of the sheet that `--swaps` names. The rightmost place begins losing
-  its own in picture 0, and each other place 6 pictures after the place on its right, counting around
-  the loop. Before that, it shows what it would if the film had been looping forever.
+- Places start in the toppings that `--wear` names, or else in those of the sheet that `--swaps`
+  names. The rightmost place begins losing its own in picture 0, and each other place 6 pictures after
+  the place on its right, counting around the loop. Before that, it shows what it would if the film
+  had been looping forever.
 - The film lasts the fewest rounds, at least one, after which every place wears its starting topping.
+
+`--wear LIST` has one name for each place, from left to right, with commas between and no spaces. The
+names are those in the seed's cues, in lower case. A topping may be named more than once, or not at
+all, but neighboring names must differ, and so must the first and last, for the same reason as digits
+must. A place's first loss is from the sheet on which its plate starts in the named topping. `--wear`
+needs `--rush`, and can't go with `--swaps`.
 
 The longest film has 840 pictures and is 852 MB. On four cores it took 7 seconds to make, and 10 MB of
 memory, about as much as a film of 48 pictures that's as wide.
@@ -86,14 +94,18 @@ stop where a position or a pose is turned into brush strokes.
   and changes nothing else on the menu but the sheet's number.
 - **The queue.** A queue is accepted just when it follows the rules above, and is read digit for
   digit.
-- **A film's timetable.** For every queue, `--hurry` and `--swaps`, this is about which frame of
-  which sheet a place is given:
-  - Each place plays whole strips of its own plate, in the rounds and at the times above, and its
-    first loss is from the sheet that `--swaps` names.
+- **The `--wear` list.** It's accepted just when it follows the rules above, and each place is then
+  given the topping that's named for it. No two plates on a menu have the same topping.
+- **A film's timetable.** For every queue, `--hurry` and choice of starting toppings, this is about
+  which frame of which sheet a place is given:
+  - Each place plays whole strips of its own plate, in the rounds and at the times above.
+  - In the round that the rightmost place begins in picture 0, each place loses its starting topping.
+    With `--swaps`, that loss is from the sheet that it names.
+  - Starting in the toppings that a `--swaps` would have given makes the same timetable.
   - A place is in losing frames 6 to 11 just when the place on its right is in catching frames 0 to
     5, of the same topping. The leftmost catches what the rightmost lost in the same round.
-  - A catch is from the sheet of the loss before it, and is of another plate's topping. The place
-    then keeps that topping until it has lost it.
+  - A catch is from the sheet of the loss before it, and is never of the topping that was just
+    lost. The place then keeps what it caught until it has lost it.
   - The film has the fewest rounds that bring every topping back, and the picture that would follow
     its last is its first.
 - **A film's pictures.** Each place holds, pixel for pixel, the frame that the timetable gives it,
@@ -122,9 +134,12 @@ Most of these are tried on generated seeds. Those marked † use a few fixed see
   that sheet in.
 - The menu always has salmon, omelette, roe and a special, and exactly one egg is late.
 - The sheet is refused if it would reach a terminal, by any of some fifty names and links.†
-- A film is refused on a terminal too, and cues aren't. A bad option's message names it and says why.†
-- Cutting up the four sheets as the cues say gives exactly the film, for three films, one of them as
-  large as can be.† The cues for four queues are the owner's, byte for byte.†
+- A film is refused on a terminal too, and cues aren't. A bad option's message names it and says why,
+  and an unknown topping's lists the seed's four.†
+- Cutting up the four sheets as the cues say gives exactly the film, for five films, two of them
+  with `--wear` and one as large as can be.† Eight cue lists are the owner's, byte for byte.†
+- `--wear` reaches the timetable: the cues have each place first lose what's named for it, and naming
+  the toppings of a `--swaps` gives the same timetable, and the same film byte for byte.†
 - The timetable agrees with one made by passing the toppings along by hand, and a topping is whole as
   it crosses between two places of a film.
 - A film stops at a failed write, and a failed save leaves the old file.†
