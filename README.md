@@ -67,50 +67,56 @@ That's the picture, place, commuter, deed (`hurries`, `loses` or `catches`), top
 next line. A catch is taken from the sheet on which that place just lost.
 
 ## What's proved
-These hold for every seed, in any run that doesn't panic. The proofs are about where things go, and
-stop where a position or a pose is turned into brush strokes.
+These hold for every seed, in any run that doesn't panic. Three jobs around them are only tested:
+- **Drawing.** The proofs say where things go. They don't say that the right topping, or anything
+  else, is then drawn there.
+- **Passing on a film's options.** The proofs cover reading a queue, reading a list and making a
+  timetable, each alone. They don't say that your seed and options are what those steps are given.
+- **Writing.** They don't say that the bytes are saved or printed, that a film has all its pictures in
+  order, or what the cue list says.
 
+Of a sheet:
 - **The handoff.** While a topping's losing strip and any of its catching strips both play, they put
   it at the same height and tilt, exactly one frame's width apart. Once it's on its way, it goes 24
-  pixels a frame. It flies the same way whatever `--swaps` is. For roe this is about the cloud as a
-  whole, and the late egg. That it's painted there, and at that tilt, is only tested.
-- **The landing.** Every piece of a topping, and so every egg, is on the thrower until losing frame
+  pixels a frame. It flies the same way whatever `--swaps` is. For roe, this is about the point that
+  the eggs scatter around. The late egg has a point of its own.
+- **The landing.** Every piece of a topping, and so every egg, is on the thrower through losing frame
   4, and then in the air. It's on the catcher from catching frame 6 on, or from frame 9 if it's the
-  late egg. That each piece is then drawn is only tested.
-- **The loops.** A hurrying pose repeats with every bounce, across the loop's join too. The slats'
-  and the junction's positions move 32 pixels a frame, the slats' across the join too, and two plates
-  in a chain agree on both. That the bounce itself has no jump in it, that one strip leads smoothly
-  into another, and that the frames are drawn from those positions, is only tested.
+  late egg.
+- **The loops.** A hurrying pose repeats with every bounce, and the belt moves 32 pixels a frame, even
+  across the loop's join. The junction moves with the belt, and two plates in a chain agree on where
+  both are. That a bounce has no jump in it, and that one strip leads smoothly into another, is only
+  tested.
 - **The strips.** Each plate has exactly one row for hurrying, one for losing, and one for each other
-  plate's topping. The drawings chosen for a row are its own strip's label and frames, in order, and
-  the title and the pileup are chosen for their panels. That a drawing shows the right topping, and
-  painting it, are only tested.
+  plate's topping. A row is given its own strip's label and frames, in order, and the title and the
+  pileup each get their own panel. That the row numbers and pixel positions are the ones under
+  "Cutting up the sheet" is only tested.
 - **No stray paint.** No two frames or other panels overlap. The finished sheet holds each one pixel
   for pixel as it was painted alone, and all the rest is bare gutter.
-- **The file.** A picture's PPM bytes are its header and then every pixel, in order. That those
-  bytes are what's saved or printed is only tested.
-- **The seed and the swaps.** The sheet is painted from the menu for the seed and the `--swaps` that
-  were given, with no clock, file or other input. A swap moves each topping N plates on, as above,
-  and changes nothing else on the menu but the sheet's number.
-- **The queue.** A queue is accepted just when it follows the rules above, and is read digit for
-  digit.
-- **The `--wear` list.** It's accepted just when it follows the rules above, and each place is then
-  given the topping that's named for it. No two plates on a menu have the same topping.
-- **A film's timetable.** For every queue, `--hurry` and choice of starting toppings, this is about
-  which frame of which sheet a place is given:
-  - Each place plays whole strips of its own plate, in the rounds and at the times above.
+- **The file.** A picture's PPM bytes are its header and then every pixel, in order.
+- **The seed and the swaps.** A sheet depends only on the seed and the `--swaps` that you gave. No two
+  plates start in the same topping. A swap moves each topping N plates on, and changes nothing else
+  on the menu but the sheet's number.
+
+Of a film, for every queue, `--hurry` and choice of starting toppings:
+- **The queue.** It's accepted just when it has 2 to 10 digits from 0 to 3, neighbors differ, and so
+  do the first and last. It's read digit for digit.
+- **The `--wear` list.** It's accepted just when it has one name from the menu for each place,
+  neighbors differ, and so do the first and last. Each name is read as that place's starting topping.
+  That `--wear` is refused without `--rush`, or with `--swaps`, is only tested.
+- **The timetable,** which says what frame of what sheet each place shows:
+  - Each place plays whole strips of its own plate, in the rounds and at the times under "The film".
   - In the round that the rightmost place begins in picture 0, each place loses its starting topping.
     With `--swaps`, that loss is from the sheet that it names.
   - Starting in the toppings that a `--swaps` would have given makes the same timetable.
   - A place is in losing frames 6 to 11 just when the place on its right is in catching frames 0 to
     5, of the same topping. The leftmost catches what the rightmost lost in the same round.
   - A catch is from the sheet of the loss before it, and is never of the topping that was just
-    lost. The place then keeps what it caught until it has lost it.
+    lost. The place then keeps what it caught until its next loss.
   - The film has the fewest rounds that bring every topping back, and the picture that would follow
     its last is its first.
-- **A film's pictures.** Each place holds, pixel for pixel, the frame that the timetable gives it,
-  just as that sheet does. That the options reach the timetable, that every picture is written in
-  order, and what the cue list says, are only tested.
+- **The pictures.** Each place holds the frame that the timetable gives it, pixel for pixel as it is
+  on that sheet.
 
 ## What's only tested
 Most of these are tried on generated seeds. Those marked † use a few fixed seeds.
