@@ -31,3 +31,32 @@ No bug was found.
 3. **One refusal names only one option.** `7 --rush 01 --wear roe,salmon --swaps 4` exits with 2 and
    says "--swaps must be 0 to 3". The ticket has `--wear` with "any `--swaps`" name both options, so
    a user who follows this message is refused a second time.
+
+## 2027-01-06, a second look
+No bug was found. This review looked where the one above didn't, and that one's three points stand.
+
+### What was tried
+- **"Stays the same, byte for byte."** 60 sheets, 60 films and 1,200 cue lists were the same as those
+  of a build from before `--wear`. Against a build from before the film, the sheets differed only in
+  the titles of swapped ones, and only where the board had been bare, even with the longest seeds.
+- **Rare seeds.** In every frame of seeds 0 to 9,999, each on one of its four sheets, no edge cut a
+  commuter, or a topping that wasn't crossing. For 2,000 of them, every egg could be counted in the
+  pixels of each hurrying frame, of losing frames 0 to 4, and of catching frames 9 to 11.
+- **The title, the pileup and the seams.** On those 60 sheets, no paint but the belt touched an edge
+  of the title or the pileup. Five pileups, roe crossing between two frames, and 12 pictures around a
+  film's loop with `--hurry 0` were looked at. Toppings, belt and junction met at every seam.
+- **Arguments.** About 70 command lines, with signs, leading zeros, other digits, numbers that would
+  wrap, missing values, `--` and a negative seed after an option. Each was read rightly, or exited
+  with 2 and printed only its message.
+- **Saving.** A hard link, a name of 255 bytes, names with a newline or not in UTF-8, and descriptors
+  that append to a log. During a save, its folder was moved or removed, and its file was replaced by
+  a folder. Each save was whole or exited with 1, and nothing else was lost. A file that the user may
+  not write wasn't tried, since this review ran as root.
+- **Slow readers.** A film came whole through a socket, through outputs that don't block, and when it
+  was stopped and resumed. The largest held under 9 MB while its reader waited for 10 seconds.
+
+### For the owner to decide
+1. **A space in a `--wear` list is blamed on the seed.** `7 --rush 01 --wear roe, salmon` exits with 2
+   and writes nothing, but says "too many arguments for SEED: expected 1". The ticket has a bad
+   list's message name `--wear`, and a space after a comma is an easy slip. It isn't counted as a bug,
+   since the shell does make `salmon` a stray argument. In quotes, the list gets the right message.
