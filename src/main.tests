@@ -1,4 +1,5 @@
 // These run the real main, and cut up what it saves with README.md's numbers.
+import unix
 import server/scenarios { CommandResult, read_file_bytes, run_command, start_command }
 import ./helpers { painted, random_rush }
 import ./picture { Picture }
@@ -146,6 +147,30 @@ test "cues may be printed to a terminal" with scenarios {
     process = start_command("7 --rush 0123 --cues{out}", has_terminal: true)
     expect process.wait_for_exit(1s) == 0
     expect process.terminal_output().contains("12 3 coach catches roe 0 19 0")
+  })
+}
+
+fn files_on_disk() -> Map<Text, List<u8>> { scenarios.main_host().edit_disk(disk => disk.files) }
+
+// Real cues are saved too quickly for test/stop.py to aim at.
+test "a save that's stopped at any step leaves the old file or the whole new one" with scenarios {
+  (signal, exit_code) = each((unix.SignalKind.int, 130), (:term, 143), (:hup, 129))
+  had_file = each(false, true)
+
+  // The save waits for the disk to take the file's bytes, and then to take its name.
+  (delay, is_replaced) = each((100ms, false), (500ms, true))
+  scenarios.run(main, autostart: false, () => {
+    if had_file { scenarios.write_file("cues.txt", "old") }
+    var expected = files_on_disk()
+    if is_replaced { expected["cues.txt"] = cues_0123 }
+
+    scenarios.set_disk_fault(:slow(400ms))
+    process = start_command("7 --rush 0123 --cues --out cues.txt")
+    scenarios.wait(delay)
+    process.signal(signal)
+    expect process.wait_for_exit(1s) == exit_code
+    expect process.stdout() == "" and process.stderr() == ""
+    expect files_on_disk() == expected
   })
 }
 
