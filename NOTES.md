@@ -23,6 +23,8 @@
 12. In the round that the rightmost place begins in picture 0, each place loses the topping that
     `--wear` names for it.
 13. Naming the toppings that a `--swaps` would have given makes exactly that film and its cues.
+14. A save that's stopped by Ctrl-C, a plain `kill` or a hang-up leaves either what was there before or
+    the whole new file, and nothing else.
 
 ## Other rules
 - Frames are opaque, since PPM has no transparency. Each has its own stretch of belt on a flat board.
@@ -39,3 +41,5 @@
   list. An empty name, as after a last comma, is unknown. A bad queue is reported before a bad list.
 - A sheet, a film or cues that can't be written exit with 1, or quietly with 141 if a pipe's reader
   has gone.
+- A run that's stopped ends by that signal, within about a second, and says nothing, even if it's
+  waiting on a pipe. A signal that was ignored when the run began, as under `nohup`, stays ignored.

@@ -66,6 +66,21 @@ That's the picture, place, commuter, deed (`hurries`, `loses` or `catches`), top
 `--swaps` number), row and frame. A place goes on along that row, a frame in each picture, until its
 next line. A catch is taken from the sheet on which that place just lost.
 
+## Stopping a save
+`--out` writes a hidden file beside yours, and renames it once it's whole. If Ctrl-C, a plain `kill` or
+a hang-up stops the save, that file is removed, so the folder is as it was, unless the save had just
+finished. The program says nothing, and ends by that signal. Under `nohup`, it carries on through a
+hang-up.
+
+Nothing can clean up after `kill -9` or a power cut. They leave the old file or the whole new one, but
+may also leave the hidden file, which can be as large as the film. So may Ctrl-Backslash, or a second Ctrl-C
+while a stuck disk is holding up the first. For `f.ppm`, it has a name like
+`.f.ppm.ab693ace3d74b770.saving~`, which `ls -A` shows. If `--out` named a link, it's beside the file
+that the link leads to. The next save to the same name usually removes it. To be rid of all of them,
+run this in the folder while nothing is being saved there:
+
+    rm -f .*.saving~
+
 ## What's proved
 These hold for every seed, in any run that doesn't panic. Three jobs around them are only tested:
 - **Drawing.** The proofs say where things go. They don't say that the right topping, or anything
@@ -149,6 +164,9 @@ Most of these are tried on generated seeds. Those marked † use a few fixed see
 - The timetable agrees with one made by passing the toppings along by hand, and a topping is whole as
   it crosses between two places of a film.
 - A film stops at a failed write, and a failed save leaves the old file.†
+- A sheet, a film or cues whose save is stopped by any of the three signals leave what was there or the
+  whole new file, and nothing else. A run that's waiting on a pipe stops too, and a signal that was
+  ignored stays ignored.†
 - The exit codes are right, and seed 7's sheet still has the checksum that's in test/run.sh.†
 
 Nothing checks that the pictures look good, so look at a sheet before you change that checksum.

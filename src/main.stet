@@ -3,6 +3,7 @@ import io
 import ./cues
 import ./film
 import ./menu { Menu, Swaps }
+import ./output
 import ./queue
 import ./rush { Hurry, Rush }
 import ./sheet
@@ -45,28 +46,30 @@ fn Options.rush_hour(self) -> Rush? {
   Rush { queue: plates, hurry, owners }
 }
 
+// This is none for standard output, which `io.save_or_print` also takes these two names to mean.
+fn Options.destination(self) -> Path? {
+  if @out?.text() is some("/dev/stdout" | "/dev/fd/1") { none } else { @out?.path() }
+}
+
 // Whether pixels would end up on a terminal.
 fn Options.floods_terminal(self) -> Bool {
   if @cues { return false }
-  file = @out else return Terminal.is_terminal(:output)
-
-  // `io.save_or_print` prints when it's given one of these, and doesn't open it.
-  if file.text() is "/dev/stdout" | "/dev/fd/1" { return Terminal.is_terminal(:output) }
+  path = @destination() else return Terminal.is_terminal(:output)
 
   // Only a standard stream can be asked if it's a terminal, so any device but /dev/null counts.
-  target = io.stat(file.path()) else return false
-  target.kind == :char_device and not io.is_same_file(file.path(), "/dev/null")
+  target = io.stat(path) else return false
+  target.kind == :char_device and not io.is_same_file(path, "/dev/null")
 }
 
 fn Options.write(self, rush_hour: Rush?) {
-  out = @out?.path()
+  out = @destination()
   match rush_hour {
     none => {
       file = sheet.paint(Menu(@seed).swapped(@swaps else 0)).ppm()
-      io.save_or_print(out, add => add(file))
+      output.write(out, add => add(file))
     }
-    some(rush) if @cues => io.save_or_print(out, add => add(cues.list(@seed, rush)))
-    some(rush) => io.save_or_print(out, add => film.play(@seed, rush, add))
+    some(rush) if @cues => output.write(out, add => add(cues.list(@seed, rush)))
+    some(rush) => output.write(out, add => film.play(@seed, rush, add))
   }
 }
 
@@ -77,6 +80,9 @@ fn main() -> u8 {
       identical(menu, Menu(asked.seed).swapped(asked.swaps else 0))
     }
   }
+
+  // No file is changed by a route that doesn't clean up after a signal.
+  claim never uses files except [files.read, output.write]
 
   options = cli.read<Options>("wrong-fish") catch e { return cli.report(e) }
   rush_hour = options.rush_hour() catch e { return cli.report(e) }
