@@ -1,9 +1,7 @@
 # Notes
 
 ## Open questions
-- May `--wear` name one topping for two neighboring places, or for the first and the last? The ticket
-  lets a topping be named more than once, but one of those two places would catch what it had just
-  lost, which breaks rule 8, and no sheet has a strip for that. So for now such a list is refused.
+None.
 
 ## Rules that must always hold
 1. A topping that flies out of one strip enters any catching strip at the same height and tilt.
@@ -15,7 +13,8 @@
 6. The same seed always gives the same sheet.
 7. In a film, no topping appears, vanishes or changes in view. Whatever flies out of a place is what
    the place on its right is catching at that moment, and a plate goes on in what it caught.
-8. Nobody catches the topping that they just lost.
+8. Nobody catches the topping that they just lost. So neighboring names in `--wear` must differ, and so
+   must the first and last. A list that breaks this is refused.
 9. A film loops without a jump: in every place, the first picture follows the last as any picture
    follows the one before.
 10. Cutting up the sheets as the cues say gives exactly the film.
