@@ -158,7 +158,7 @@ Most of these are tried on generated seeds. Those marked † use a few fixed see
 - A film is refused on a terminal too, and cues aren't. A bad option's message names it and says why,
   and an unknown topping's lists the seed's four.†
 - Cutting up the four sheets as the cues say gives exactly the film, for five films, two of them
-  with `--wear` and one as large as can be.† Eight cue lists are the owner's, byte for byte.†
+  with `--wear` and one as large as can be.† Nine cue lists are the owner's, byte for byte.†
 - `--wear` reaches the timetable: the cues have each place first lose what's named for it, and naming
   the toppings of a `--swaps` gives the same timetable, and the same film byte for byte.†
 - The timetable agrees with one made by passing the toppings along by hand, and a topping is whole as

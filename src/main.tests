@@ -72,6 +72,9 @@ test "a film isn't printed to a terminal" with scenarios {
   })
 }
 
+const extra_argument =
+  "there's an extra argument: --wear takes its names with commas between and no spaces"
+
 test "a bad rush hour is refused, with the option and the reason" with scenarios {
   (args, message) = each(
     ("7 --rush 0120", "--rush needs its first and last digits to differ"),
@@ -100,6 +103,10 @@ test "a bad rush hour is refused, with the option and the reason" with scenarios
     ("7 --rush 02 --swaps 0 --wear roe,salmon --cues", "--wear and --swaps can't both"),
     ("7 --rush 02 --wear roe,salmon --swaps 3", "--wear and --swaps can't both"),
     ("7 --wear roe,salmon --swaps 1", "--wear and --swaps can't both say what a --rush"),
+    ("7 --rush 012 --wear roe,salmon,roe --cues", "first and last"),
+    ("7 --rush 01 --wear roe, salmon", extra_argument),
+    ("--rush 012 --wear roe salmon omelette --cues 7", extra_argument),
+    ("7 8 --rush 01 --cues", "too many arguments for SEED: expected 1"),
   )
 
   scenarios.run(main, autostart: false, () => {
@@ -121,6 +128,7 @@ const cues_02_wear: [u8] = embed "golden/02-wear.cues"
 const cues_0101_wear: [u8] = embed "golden/0101-wear.cues"
 const cues_0123_wear: [u8] = embed "golden/0123-wear.cues"
 const cues_310_wear: [u8] = embed "golden/310-wear.cues"
+const cues_01_wear: [u8] = embed "golden/01-wear.cues"
 
 test "the cues are the owner's, whether they're printed or saved" with scenarios {
   (args, expected) = each(
@@ -132,6 +140,7 @@ test "the cues are the owner's, whether they're printed or saved" with scenarios
     ("7 --rush 0101 --hurry 0 --wear salmon,roe,omelette,mackerel --cues", cues_0101_wear),
     ("11 --rush 0123 --hurry 1 --wear prawn,salmon,prawn,salmon --cues", cues_0123_wear),
     ("-3 --rush 310 --wear roe,salmon,octopus --cues", cues_310_wear),
+    ("--rush 01 --hurry 0 --cues --wear roe,salmon 7", cues_01_wear),
   )
 
   scenarios.run(main, autostart: false, () => {
