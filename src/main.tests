@@ -1,4 +1,5 @@
 // These run the real main, and cut up what it saves with README.md's numbers.
+import random
 import unix
 import server/scenarios { CommandResult, read_file_bytes, run_command, start_command }
 import ./helpers { painted, random_rush }
@@ -115,6 +116,58 @@ test "a bad rush hour is refused, with the option and the reason" with scenarios
       expect refused.exit_code == 2 and refused.stdout == ""
       expect refused.stderr.contains(message)
       expect read_file_bytes("film.ppm") is none
+    }
+  })
+}
+
+// A command line with all of `parts` and some other options, good and bad, in any order.
+fn command_with(edit rng: random.Rng, take parts: List<Text>) -> Text {
+  others: List<List<Text>> = [
+    ["--rush 01", "--rush=012", "--rush 00", "--rush -12"],
+    ["--hurry 1", "--hurry=9", "--hurry -1", "--hurry fast"],
+    ["--cues", "--cues=yes"],
+    ["--out f", "--out=f", "-o f", "-of", "--out=--wear", "--out=--swaps"],
+    ["--hury 1", "--wearing=roe", "-rush 01", "-out f"],
+  ]
+
+  for choices in others {
+    if rng.below(2) == 0 { parts.push(one_of(edit rng, choices)) }
+  }
+
+  rng.shuffle(edit parts)
+  parts.join(" ")
+}
+
+fn one_of(edit rng: random.Rng, choices: [Text]) -> Text { choices[rng.below(choices.size)] }
+
+// Checks that the command is refused and writes nothing, and returns its message.
+fn refusal_of(command: Str) -> Text {
+  refused = run_command(command)
+  expect refused.exit_code == 2 and refused.stdout == "" and files_on_disk().is_empty()
+  refused.stderr
+}
+
+const wear_options: List<Text> = [
+  "--wear roe,salmon", "--wear=roe,salmon", "--wear roe,", "--wear=",
+]
+
+test "a refusal tells of an extra argument just when there's a stray word and --wear" (seed: Int)
+    with scenarios {
+  (has_wear, has_stray) = (each(true, false), each(true, false))
+  var rng = random.new(seed), parts: List<Text> = ["{seed}"], ending = ""
+  if has_wear { parts.push(one_of(edit rng, wear_options)) }
+  if has_stray and rng.below(4) == 0 {
+    ending = one_of(edit rng, [" -- salmon", " -- --wear", " -- --", " salmon --hurry"])
+  } else if has_stray {
+    parts.push(one_of(edit rng, ["salmon", ", salmon", "8", "-3", "-.5", "-", "''", "'- roe'"]))
+  }
+
+  command = command_with(edit rng, parts) + ending
+  scenarios.run(main, autostart: false, () => {
+    if has_stray {
+      expect refusal_of(command).contains(extra_argument) == has_wear
+    } else {
+      expect not refusal_of("{command} --hurry 6").contains("extra argument")
     }
   })
 }
