@@ -52,6 +52,10 @@ all, but neighboring names must differ, and so must the first and last, for the 
 must. A place's first loss is from the sheet on which its plate starts in the named topping. `--wear`
 needs `--rush`, and can't go with `--swaps`.
 
+A space in the list splits it into two words. So whenever `--wear` is given and there's a stray word
+besides the seed, wherever it stands, the message says that there's an extra argument, and that
+`--wear` takes its names with commas between and no spaces.
+
 The longest film has 840 pictures and is 852 MB. On four cores it took 7 seconds to make, and 10 MB of
 memory, about as much as a film of 48 pictures that's as wide.
 
@@ -73,8 +77,8 @@ finished. The program says nothing, and ends by that signal. Under `nohup`, it c
 hang-up.
 
 Nothing can clean up after `kill -9` or a power cut. They leave the old file or the whole new one, but
-may also leave the hidden file, which can be as large as the film. So may Ctrl-Backslash, or a second Ctrl-C
-while a stuck disk is holding up the first. For `f.ppm`, it has a name like
+may also leave the hidden file, which can be as large as the film. So may any other signal, or a
+second Ctrl-C while a stuck disk is holding up the first. For `f.ppm`, it has a name like
 `.f.ppm.ab693ace3d74b770.saving~`, which `ls -A` shows. If `--out` named a link, it's beside the file
 that the link leads to. The next save to the same name usually removes it. To be rid of all of them,
 run this in the folder while nothing is being saved there:
@@ -157,6 +161,7 @@ Most of these are tried on generated seeds. Those marked † use a few fixed see
 - The sheet is refused if it would reach a terminal, by any of some fifty names and links.†
 - A film is refused on a terminal too, and cues aren't. A bad option's message names it and says why,
   and an unknown topping's lists the seed's four.†
+- A refusal tells of an extra argument just when there's a stray word and `--wear`.
 - Cutting up the four sheets as the cues say gives exactly the film, for five films, two of them
   with `--wear` and one as large as can be.† Nine cue lists are the owner's, byte for byte.†
 - `--wear` reaches the timetable: the cues have each place first lose what's named for it, and naming

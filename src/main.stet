@@ -7,6 +7,7 @@ import ./output
 import ./queue
 import ./rush { Hurry, Rush }
 import ./sheet
+import ./slips
 import ./wear
 
 const default_hurry = 2
@@ -73,6 +74,12 @@ fn Options.write(self, rush_hour: Rush?) {
   }
 }
 
+// A slip changes only what a refusal says, and never what's refused.
+fn reworded(take refusal: cli.Error) -> cli.Error {
+  slip = slips.find(Env.args().map(word => "{word}")) else return refusal
+  cli.invalid("wrong-fish", slip.message)
+}
+
 fn main() -> u8 {
   // The seed and the swaps are all that decide what's painted on a sheet.
   claim before sheet.paint(menu) {
@@ -84,7 +91,7 @@ fn main() -> u8 {
   // No file is changed by a route that doesn't clean up after a signal.
   claim never uses files except [files.read, output.write]
 
-  options = cli.read<Options>("wrong-fish") catch e { return cli.report(e) }
+  options = cli.read<Options>("wrong-fish") catch e { return cli.report(reworded(e)) }
   rush_hour = options.rush_hour() catch e { return cli.report(e) }
   floods_terminal = options.floods_terminal() catch e { return io.report(1, "wrong-fish: {e}") }
   if floods_terminal {
