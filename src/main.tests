@@ -108,6 +108,10 @@ test "a bad rush hour is refused, with the option and the reason" with scenarios
     ("7 --rush 01 --wear roe, salmon", extra_argument),
     ("--rush 012 --wear roe salmon omelette --cues 7", extra_argument),
     ("7 8 --rush 01 --cues", "too many arguments for SEED: expected 1"),
+    ("7 --rush 01 --wear roe,salmon --swaps 4", "--wear and --swaps can't both"),
+    ("7 --rush 01 --swaps x --wear roe,salmon --cues", "--wear and --swaps can't both"),
+    ("7 --rush 01 --swaps 4 --cues", "--swaps must be 0 to 3"),
+    ("7 --rush 01 --swaps x --cues", "--swaps has to be an integer"),
   )
 
   scenarios.run(main, autostart: false, () => {
