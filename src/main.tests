@@ -176,6 +176,21 @@ test "a refusal tells of an extra argument just when there's a stray word and --
   })
 }
 
+test "--wear with any --swaps gets the message that names both" (seed: Int, number: Int)
+    with scenarios {
+  var rng = random.new(seed)
+  value = one_of(edit rng, ["{number}", "{rng.below(4)}", "1.5", "x", "-x", "''", "9".repeat(30)])
+  swaps = one_of(edit rng, ["--swaps {value}", "--swaps={value}", "--swaps 1 --swaps {value}"])
+  wear = one_of(edit rng, wear_options)
+  with_wear = command_with(edit rng, ["{seed}", swaps, wear])
+  without_wear = command_with(edit rng, ["{seed}", swaps])
+  scenarios.run(main, autostart: false, () => {
+    expect refusal_of(with_wear)
+      == "wrong-fish: --wear and --swaps can't both say what a --rush starts in (see --help)\n"
+    expect not refusal_of("{without_wear} --hurry 6").contains("can't both")
+  })
+}
+
 // The owner wrote these.
 const cues_02: [u8] = embed "golden/02.cues"
 const cues_0123: [u8] = embed "golden/0123.cues"
