@@ -35,11 +35,12 @@ None.
 - A bad queue, a bad `--hurry`, and `--hurry` or `--cues` without `--rush` are bad arguments, even if
   `--hurry` is given its default. The message names the option that's wrong or missing, and says why.
 - So are a bad `--wear` list, whose message names `--wear` and says why, and `--wear` without `--rush`
-  or with any `--swaps`, even 0, whose messages name both options.
+  or with any `--swaps`, even 0 or a bad one, whose messages name both options.
 - The message for an unknown name lists the seed's four toppings, whatever else is wrong with the
   list. An empty name, as after a last comma, is unknown. A bad queue is reported before a bad list.
-- With `--wear`, a stray word is reported before any other fault. The word after a misspelled option
-  isn't stray, since it may be that option's value. Nor is a lone word, which is taken for the seed.
+- With `--wear`, a stray word is reported before any other fault, and then a `--swaps`. The word after
+  a misspelled option isn't stray, since it may be that option's value. Nor is a lone word, which is
+  taken for the seed.
 - A sheet, a film or cues that can't be written exit with 1, or quietly with 141 if a pipe's reader
   has gone.
 - A run that's stopped ends by that signal, within about a second, and says nothing, even if it's

@@ -50,7 +50,7 @@ place shows a frame from one of the seed's four sheets.
 names are those in the seed's cues, in lower case. A topping may be named more than once, or not at
 all, but neighboring names must differ, and so must the first and last, for the same reason as digits
 must. A place's first loss is from the sheet on which its plate starts in the named topping. `--wear`
-needs `--rush`, and can't go with `--swaps`.
+needs `--rush`, and can't go with `--swaps`, whatever its value.
 
 A space in the list splits it into two words. So whenever `--wear` is given and there's a stray word
 besides the seed, wherever it stands, the message says that there's an extra argument, and that
@@ -161,7 +161,8 @@ Most of these are tried on generated seeds. Those marked † use a few fixed see
 - The sheet is refused if it would reach a terminal, by any of some fifty names and links.†
 - A film is refused on a terminal too, and cues aren't. A bad option's message names it and says why,
   and an unknown topping's lists the seed's four.†
-- A refusal tells of an extra argument just when there's a stray word and `--wear`.
+- A refusal tells of an extra argument just when there's a stray word and `--wear`. Otherwise, `--wear`
+  with any `--swaps` gets the message that names both.
 - Cutting up the four sheets as the cues say gives exactly the film, for five films, two of them
   with `--wear` and one as large as can be.† Nine cue lists are the owner's, byte for byte.†
 - `--wear` reaches the timetable: the cues have each place first lose what's named for it, and naming

@@ -22,7 +22,7 @@ data Options {
   cues: Bool,      // list the film's cues instead of painting it
   out: cli.File?,  // save it here instead of printing it
 }
-  where wear is none or swaps is none, "--wear and --swaps can't both say what a --rush starts in",
+  where wear is none or swaps is none,  // `reworded` gives this its message.
     wear is none or rush is not none, "--wear needs --rush, since only a film has places",
     hurry is none or rush is not none, "--hurry needs --rush, since only a film has rounds",
     not cues or rush is not none, "--cues needs --rush, since only a film has cues"

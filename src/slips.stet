@@ -4,12 +4,14 @@
 
 pub table Slip | message: LogLine {
   stray_word   | "there's an extra argument: --wear takes its names with commas between and no spaces"
+  with_swaps   | "--wear and --swaps can't both say what a --rush starts in"
 }
 
 pub fn find(words: [Text]) -> Slip? {
   outline = Outline(words)
   if not outline.options.has("--wear") { return none }
   if outline.operand_count > 1 { return :stray_word }
+  if outline.options.has("--swaps") { return :with_swaps }
   none
 }
 
@@ -42,7 +44,8 @@ fn looks_like_option(word: Str) -> Bool {
   }
 }
 
-// A misspelled option may have a value too, so the word after it isn't called stray.
+// Any option but a flag may have a value, even a misspelled one. So a new flag has to be listed
+// here.
 fn takes_next_word(option: Str) -> Bool {
   has_joined_value = option.has('=') or (option.starts_with("-o") and option is not "-o" | "-out")
   not has_joined_value and option is not "--" | "--cues" | "--help" | "-h"
