@@ -9,7 +9,7 @@ const piece_bytes = 256 * 1024
 // Does what `io.save_or_print` does. But if Ctrl-C, a `kill` or a hang-up stops a save, this
 // removes the unfinished file and returns, and the program ends by that signal when main does.
 pub fn write(out: Path?, fill: fn(fn([u8]) fails io.Error) fails io.Error) {
-  if out is some(path) and io.stat(path)?.kind is none | some(:file) {
+  if out is some(path) and not is_stream(path) {
     // The cleanup gets all the time that it needs, since cutting it short would leave the file.
     (_, received) = sockets.until_signal([:int, :term, :hup], forever, () => save(path, fill))
     if received is some(signal) { Signals.exit_with_signal(signal) }
@@ -17,6 +17,12 @@ pub fn write(out: Path?, fill: fn(fn([u8]) fails io.Error) fails io.Error) {
     // A stream leaves nothing to remove, and a caught signal wouldn't end a wait for its reader.
     io.save_or_print(out, fill)
   }
+}
+
+fn is_stream(path: Path) -> Bool {
+  // If the name can't be looked up, the save fails too, and says why.
+  target = io.stat(path) catch _ { return false }
+  target is some(found) and found.kind != :file
 }
 
 // Gives up without a failure if its task is canceled.
