@@ -83,9 +83,24 @@ pub fn Picture.ppm(self) -> List<u8> {
       + @rows.flat_map(row => row.flat_map(color => [color.red, color.green, color.blue]))
 
   var file = concat(["P6\n{@width} {@height()}\n255\n"])
-  for row in @rows {
-    for color in row { file.extend([color.red, color.green, color.blue]) }
-  }
+  file.reserve(3 * @width * @height())
+  for row in @rows { file.extend(channels(row)) }
 
   file
+}
+
+// Filling the bytes in place is quicker than adding each pixel's, and a film waits on this.
+fn channels(row: [Color]) -> List<u8> {
+  claim result == row.flat_map(color => [color.red, color.green, color.blue])
+
+  var bytes = List.filled(3 * row.size, u8(0))
+  for x, color in row {
+    invariant bytes[..3 * x] == row[..x].flat_map(done => [done.red, done.green, done.blue])
+
+    bytes[3 * x] = color.red
+    bytes[3 * x + 1] = color.green
+    bytes[3 * x + 2] = color.blue
+  }
+
+  bytes
 }
