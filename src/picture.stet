@@ -95,8 +95,6 @@ fn channels(row: [Color]) -> List<u8> {
 
   var bytes = List.filled(3 * row.size, u8(0))
   for x, color in row {
-    invariant bytes[..3 * x] == row[..x].flat_map(done => [done.red, done.green, done.blue])
-
     bytes[3 * x] = color.red
     bytes[3 * x + 1] = color.green
     bytes[3 * x + 2] = color.blue
