@@ -56,7 +56,7 @@ A space in the list splits it into two words. So whenever `--wear` is given and 
 besides the seed, wherever it stands, the message says that there's an extra argument, and that
 `--wear` takes its names with commas between and no spaces.
 
-The longest film has 840 pictures and is 852 MB. On four cores it took 7 seconds to make, and 10 MB of
+The longest film has 840 pictures and is 852 MB. On four cores it took 7 seconds to save, and 12 MB of
 memory, about as much as a film of 48 pictures that's as wide.
 
 ## The cues
