@@ -5,8 +5,8 @@ import ./geometry { Point, point }
 import ./layout { frame_height, frame_width }
 import ./menu { Plate, Topping }
 import ./picture { Color, Picture, rgb }
-import ./queue { Queue }
 import ./raster
+import ./ring { Ring }
 import ./rush { Rush }
 
 const gray = rgb(0x808080)
@@ -44,8 +44,8 @@ pub fn middle(points: [Point]) -> Point {
   point(points.sum(spot => spot.x), points.sum(spot => spot.y)) / F64(points.size)
 }
 
-// Long lists are seldom queues by chance, so this builds one.
-fn random_queue(edit rng: random.Rng, size: Size) -> Queue {
+// Long lists are seldom rings by chance, so this builds one.
+fn random_ring(edit rng: random.Rng, size: Size) -> Ring {
   var plates: List<Plate> = [rng.below(4)]
   while plates.size < size {
     plate = rng.below(4)
@@ -62,8 +62,8 @@ pub fn random_rush(seed: Int) -> Rush {
   var rng = random.new(seed)
   size = rng.between(2, 10)
   Rush {
-    queue: random_queue(edit rng, size),
+    queue: random_ring(edit rng, size),
     hurry: rng.below(6),
-    owners: random_queue(edit rng, size),
+    owners: random_ring(edit rng, size),
   }
 }

@@ -37,7 +37,7 @@ Options is cli.Cli {
 }
 
 fn Options.rush_hour(self) -> Rush? {
-  plates = queue.parse(try @rush) catch e { fail cli.invalid("wrong-fish", "--rush {e.message}") }
+  plates = queue.parse(try @rush) catch e { fail cli.invalid("wrong-fish", "--rush {e.message()}") }
   hurry = @hurry else default_hurry
   list = @wear else return Rush.from_sheet(plates, hurry, @swaps else 0)
   owners = wear.parse(list, Menu(@seed), plates.size) catch e {

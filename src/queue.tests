@@ -10,6 +10,6 @@ test "a bad queue is refused for what's wrong with it" {
   }
 
   for digits in ["", "0", "01230123012"] { expect parse(digits) fails :wrong_length }
-  for digits in ["00", "0012", "0112", "0122"] { expect parse(digits) fails :same_neighbors }
-  for digits in ["010", "0120", "3012301213"] { expect parse(digits) fails :same_ends }
+  for digits in ["00", "0012", "0112", "0122"] { expect parse(digits) fails :same(:neighbors) }
+  for digits in ["010", "0120", "3012301213"] { expect parse(digits) fails :same(:ends) }
 }

@@ -2,18 +2,18 @@
 import ./flight { catch_lag }
 import ./layout { Frame, frames_per_strip }
 import ./menu { Menu, Plate, Swaps, Topping, plate_count }
-import ./queue { Queue }
+import ./ring { Ring }
 import ./strips { Act, Strip }
 
 // How many hurrying loops there are in a round.
 pub type Hurry = Int where 0 <= it <= 5
 
-// A topping's owner is the plate that has it on sheet 0, and `owners` gives each place's starting
-// topping by its owner. That's a queue too, so that nobody catches what they just lost.
-pub data Rush { queue: Queue, hurry: Hurry, owners: Queue } where owners.size == queue.size
+// `queue` gives each place's plate, and `owners` gives its starting topping. A topping's owner is
+// the plate that has it on sheet 0.
+pub data Rush { queue: Ring, hurry: Hurry, owners: Ring } where owners.size == queue.size
 
 // Starts the plates in the toppings of the sheet that `swaps` names.
-pub fn Rush.from_sheet(queue: Queue, hurry: Hurry, swaps: Swaps) -> Rush {
+pub fn Rush.from_sheet(queue: Ring, hurry: Hurry, swaps: Swaps) -> Rush {
   claim result.queue == queue and result.hurry == hurry
 
   Rush { queue, hurry, owners: queue.map(plate => Plate((plate - swaps).floor_mod(plate_count))) }
@@ -133,7 +133,7 @@ pub proof fn same_toppings_same_rush(menu: Menu, rush: Rush, swaps: Swaps) {
 }
 
 // With `--swaps`, each place's first loss is on that sheet.
-pub proof fn starts_on_sheet(queue: Queue, hurry: Hurry, swaps: Swaps, place: Int, frame: Frame) {
+pub proof fn starts_on_sheet(queue: Ring, hurry: Hurry, swaps: Swaps, place: Int, frame: Frame) {
   require 0 <= place < queue.size
 
   spec rush = Rush.from_sheet(queue, hurry, swaps)

@@ -1,4 +1,5 @@
 import ./helpers { random_rush }
+import ./queue
 
 test "a film lasts the fewest rounds that bring every topping back" {
   (digits, rounds) = each(
@@ -52,7 +53,7 @@ fn reels_by_hand(menu: Menu, rush: Rush, starting: List<Topping>) -> List<List<C
 }
 
 // `starting` gives each place's starting topping, by the plate that has it on sheet `swaps`.
-fn expect_as_by_hand(rush: Rush, starting: Queue, swaps: Swaps) {
+fn expect_as_by_hand(rush: Rush, starting: Ring, swaps: Swaps) {
   toppings = starting.map(plate => Menu(7).swapped(swaps).commuters[plate].topping)
   var start = 0
   for place, reel in reverse reels_by_hand(Menu(7), rush, toppings) {

@@ -1,12 +1,11 @@
 // The toppings that `--wear` names for a film's places, from left to right.
 import ./menu { Menu, Plate, Topping }
-import ./queue { Queue }
+import ./ring { Repeat, Ring }
 
 pub type BadList =
   | not_on_menu(name: Text, toppings: List<Topping>)
   | wrong_length(place_count: Size, name_count: Size)
-  | same_neighbors
-  | same_ends
+  | same(Repeat)
 
 pub fn BadList.message(self) -> LogLine {
   match self {
@@ -20,14 +19,12 @@ pub fn BadList.message(self) -> LogLine {
     }
     :wrong_length(place_count, name_count) =>
       "takes one name for each of the {place_count} places, but has {name_count}"
-    :same_neighbors => "needs neighboring names to differ, or a plate would catch what it just lost"
-    :same_ends =>
-      "needs its first and last names to differ, or a plate would catch what it just lost"
+    :same(repeat) => repeat.message("names")
   }
 }
 
 // Gives each place's topping by the plate that has it on `menu`.
-pub fn parse(list: Str, menu: Menu, place_count: Size) -> Queue {
+pub fn parse(list: Str, menu: Menu, place_count: Size) -> Ring {
   require 2 <= place_count <= 10
 
   spec names = list.split(',').list()
@@ -45,11 +42,7 @@ pub fn parse(list: Str, menu: Menu, place_count: Size) -> Queue {
 
   owners = list.split(',').map(name => owner_of(name, menu))
   if owners.size != place_count { fail BadList.wrong_length(place_count, owners.size) }
-  for place in 1..owners.size {
-    if owners[place - 1] == owners[place] { fail BadList.same_neighbors }
-  }
-
-  if owners[0] == owners[owners.size - 1] { fail BadList.same_ends }
+  if ring.find_repeat(owners) is some(repeat) { fail BadList.same(repeat) }
   owners
 }
 

@@ -25,9 +25,9 @@ test "a list has one name for each place" {
 
 test "nobody is dressed to catch what they just lost" {
   for list in ["roe,roe,salmon,omelette", "salmon,roe,roe,omelette", "salmon,omelette,roe,roe"] {
-    expect parse(list, Menu(7), 4) fails :same_neighbors
+    expect parse(list, Menu(7), 4) fails :same(:neighbors)
   }
 
-  expect parse("roe,roe", Menu(7), 2) fails :same_neighbors
-  expect parse("roe,salmon,roe", Menu(7), 3) fails :same_ends
+  expect parse("roe,roe", Menu(7), 2) fails :same(:neighbors)
+  expect parse("roe,salmon,roe", Menu(7), 3) fails :same(:ends)
 }
