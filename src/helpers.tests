@@ -1,5 +1,6 @@
-// Ways for the tests to look at what's drawn and painted, and to make up a rush hour.
+// Ways for the tests to look at what's drawn, painted and saved, and to make up a rush hour.
 import random
+import server/scenarios
 import ./drawing { Drawing }
 import ./geometry { Point, point }
 import ./layout { frame_height, frame_width }
@@ -42,6 +43,11 @@ pub fn points_in(drawing: Drawing, color: Color) -> List<Point> {
 
 pub fn middle(points: [Point]) -> Point {
   point(points.sum(spot => spot.x), points.sum(spot => spot.y)) / F64(points.size)
+}
+
+// Every file on the simulated machine that a scenario runs main on.
+pub fn files_on_disk() -> Map<Text, List<u8>> {
+  scenarios.main_host().edit_disk(disk => disk.files)
 }
 
 // Long lists are seldom rings by chance, so this builds one.
