@@ -1,5 +1,5 @@
 import random
-import server/scenarios { read_file_bytes, run_command, start_command }
+import server/scenarios { run_command, start_command }
 import ./cues
 import ./helpers { files_on_disk, random_rush }
 import ./main
@@ -30,59 +30,101 @@ test "naming the toppings of a --swaps asks for the same rush hour" (seed: Int, 
   expect asked_for(seed, shape, wear: names.join(",")) == asked_for(seed, shape, swaps)
 }
 
-const extra_argument =
-  "there's an extra argument: --wear takes its names with commas between and no spaces"
+// Checks that the command is refused and writes nothing, and returns its message.
+fn refusal_of(command: Str) -> Text {
+  refused = run_command(command)
+  expect refused.exit_code == 2 and refused.stdout == "" and files_on_disk().is_empty()
+  refused.stderr
+}
 
-test "a bad rush hour is refused, with the option and the reason" with scenarios {
-  (args, message) = each(
-    ("7 --rush 0120", "--rush needs its first and last digits to differ"),
-    ("7 --rush 0112", "--rush needs neighboring digits to differ"),
+// Checks that the refusal gives that reason, whether the output was to be printed or saved.
+fn expect_refused(args: Str, reason: Str) {
+  scenarios.run(main.main, autostart: false, () => {
+    for out in ["", " --out film.ppm"] { expect refusal_of("{args}{out}").contains(reason) }
+  })
+}
+
+test "a bad queue is refused, and is reported before a bad list" with scenarios {
+  (args, reason) = each(
     ("7 --rush 1", "--rush takes 2 to 10 digits"),
     ("7 --rush=", "--rush takes 2 to 10 digits"),
     ("7 --rush 04", "--rush takes only the digits 0 to 3"),
     ("7 --rush -12", "--rush takes only the digits 0 to 3"),
-    ("7 --rush 0123 --hurry 6", "--hurry must be 0 to 5"),
-    ("7 --rush 0123 --hurry -1", "--hurry must be 0 to 5"),
-    ("7 --rush 0123 --hurry fast", "--hurry has to be an integer"),
-    ("7 --hurry 2", "--hurry needs --rush"),
     ("7 --rush 01230123012 --cues", "--rush takes 2 to 10 digits"),
-    ("7 --cues", "--cues needs --rush"),
+    ("7 --rush 0120", "--rush needs its first and last digits to differ"),
+    ("7 --rush 0112", "--rush needs neighboring digits to differ"),
+    ("7 --rush 00 --wear salmon,roe", "--rush needs neighboring digits to differ"),
+    ("7 --rush 010 --wear tuna", "--rush needs its first and last digits to differ"),
+    ("7 --rush 0110", "--rush needs neighboring digits to differ"),
+  )
+
+  expect_refused(args, reason)
+}
+
+test "a bad --wear list is refused" with scenarios {
+  (args, reason) = each(
     ("7 --rush 012 --wear salmon,roe --cues", "--wear takes one name for each of the 3 places"),
     ("7 --rush 02 --wear salmon,roe,omelette", "each of the 2 places, but has 3"),
+    ("7 --rush 012 --wear roe,roe", "--wear takes one name for each of the 3 places"),
     ("7 --rush 02 --wear salmon,prawn", "--wear names prawn, which isn't on this seed's menu"),
     ("7 --rush 02 --wear tuna", "menu: salmon, mackerel, roe, omelette"),
     ("7 --rush 02 --wear=", `--wear names "", which isn't`),
     ("7 --rush 012 --wear roe,roe,salmon", "--wear needs neighboring names to differ"),
+    ("7 --rush 0123 --wear roe,salmon,salmon,roe", "--wear needs neighboring names to differ"),
     ("7 --rush 012 --wear roe,salmon,roe", "--wear needs its first and last names to differ"),
-    ("7 --rush 00 --wear salmon,roe", "--rush needs neighboring digits to differ"),
-    ("7 --rush 010 --wear tuna", "--rush needs its first and last digits to differ"),
-    ("7 --wear salmon,roe", "--wear needs --rush"),
-    ("7 --wear salmon,roe --hurry 1 --cues", "--wear needs --rush"),
-    ("7 --rush 02 --swaps 0 --wear roe,salmon --cues", "--wear and --swaps can't both"),
-    ("7 --rush 02 --wear roe,salmon --swaps 3", "--wear and --swaps can't both"),
-    ("7 --wear roe,salmon --swaps 1", "--wear and --swaps can't both say what a --rush"),
     ("7 --rush 012 --wear roe,salmon,roe --cues", "first and last"),
-    ("7 --rush 01 --wear roe, salmon", extra_argument),
-    ("--rush 012 --wear roe salmon omelette --cues 7", extra_argument),
-    ("7 8 --rush 01 --cues", "too many arguments for SEED: expected 1"),
-    ("7 --rush 01 --wear roe,salmon --swaps 4", "--wear and --swaps can't both"),
-    ("7 --rush 01 --swaps x --wear roe,salmon --cues", "--wear and --swaps can't both"),
+  )
+
+  expect_refused(args, reason)
+}
+
+test "a bad number or an unknown option is refused" with scenarios {
+  (args, reason) = each(
+    ("7 --rush 0123 --hurry 6", "--hurry must be 0 to 5"),
+    ("7 --rush 0123 --hurry -1", "--hurry must be 0 to 5"),
+    ("7 --rush 0123 --hurry fast", "--hurry has to be an integer"),
     ("7 --rush 01 --swaps 4 --cues", "--swaps must be 0 to 3"),
     ("7 --rush 01 --swaps x --cues", "--swaps has to be an integer"),
-    ("7 --rush 0110", "--rush needs neighboring digits to differ"),
-    ("7 --rush 0123 --wear roe,salmon,salmon,roe", "--wear needs neighboring names to differ"),
-    ("7 --rush 012 --wear roe,roe", "--wear takes one name for each of the 3 places"),
     ("7 --rush 01 --wear roe,salmon --hury 1", "unknown option --hury"),
   )
 
-  scenarios.run(main.main, autostart: false, () => {
-    for out in ["", " --out film.ppm"] {
-      refused = run_command("{args}{out}")
-      expect refused.exit_code == 2 and refused.stdout == ""
-      expect refused.stderr.contains(message)
-      expect read_file_bytes("film.ppm") is none
-    }
-  })
+  expect_refused(args, reason)
+}
+
+test "a film's options are refused without --rush" with scenarios {
+  (args, reason) = each(
+    ("7 --hurry 2", "--hurry needs --rush"),
+    ("7 --cues", "--cues needs --rush"),
+    ("7 --wear salmon,roe", "--wear needs --rush"),
+    ("7 --wear salmon,roe --hurry 1 --cues", "--wear needs --rush"),
+  )
+
+  expect_refused(args, reason)
+}
+
+test "--wear is refused with --swaps" with scenarios {
+  (args, reason) = each(
+    ("7 --rush 02 --swaps 0 --wear roe,salmon --cues", "--wear and --swaps can't both"),
+    ("7 --rush 02 --wear roe,salmon --swaps 3", "--wear and --swaps can't both"),
+    ("7 --wear roe,salmon --swaps 1", "--wear and --swaps can't both say what a --rush"),
+    ("7 --rush 01 --wear roe,salmon --swaps 4", "--wear and --swaps can't both"),
+    ("7 --rush 01 --swaps x --wear roe,salmon --cues", "--wear and --swaps can't both"),
+  )
+
+  expect_refused(args, reason)
+}
+
+const extra_argument =
+  "there's an extra argument: --wear takes its names with commas between and no spaces"
+
+test "a stray word is blamed on --wear if there is one, or else on the seed" with scenarios {
+  (args, reason) = each(
+    ("7 --rush 01 --wear roe, salmon", extra_argument),
+    ("--rush 012 --wear roe salmon omelette --cues 7", extra_argument),
+    ("7 8 --rush 01 --cues", "too many arguments for SEED: expected 1"),
+  )
+
+  expect_refused(args, reason)
 }
 
 // A command line with all of `parts` and some other options, good and bad, in any order.
@@ -104,13 +146,6 @@ fn command_with(edit rng: random.Rng, take parts: List<Text>) -> Text {
 }
 
 fn one_of(edit rng: random.Rng, choices: [Text]) -> Text { choices[rng.below(choices.size)] }
-
-// Checks that the command is refused and writes nothing, and returns its message.
-fn refusal_of(command: Str) -> Text {
-  refused = run_command(command)
-  expect refused.exit_code == 2 and refused.stdout == "" and files_on_disk().is_empty()
-  refused.stderr
-}
 
 const wear_options: List<Text> = [
   "--wear roe,salmon", "--wear=roe,salmon", "--wear roe,", "--wear=",
@@ -152,27 +187,19 @@ test "--wear with any --swaps gets the message that names both" (seed: Int, numb
   })
 }
 
-test "the sheet isn't printed to a terminal" with scenarios {
+test "a sheet or a film isn't printed to a terminal" with scenarios {
+  args = each("7", "7 --rush 02")
+  out = each("", " --out /dev/stdout", " --out /dev/fd/1")
   scenarios.run(main.main, autostart: false, () => {
-    process =
-      start_command(each("7", "7 --out /dev/stdout", "7 --out /dev/fd/1"), has_terminal: true)
-    expect process.wait_for_exit(1s) == 2
-    expect not process.terminal_output().contains("P6")
-  })
-}
-
-test "a film isn't printed to a terminal" with scenarios {
-  scenarios.run(main.main, autostart: false, () => {
-    out = each("", " --out /dev/stdout", " --out /dev/fd/1")
-    process = start_command("7 --rush 02{out}", has_terminal: true)
+    process = start_command("{args}{out}", has_terminal: true)
     expect process.wait_for_exit(1s) == 2
     expect not process.terminal_output().contains("P6")
   })
 }
 
 test "cues may be printed to a terminal" with scenarios {
+  out = each("", " --out /dev/stdout")
   scenarios.run(main.main, autostart: false, () => {
-    out = each("", " --out /dev/stdout")
     process = start_command("7 --rush 0123 --cues{out}", has_terminal: true)
     expect process.wait_for_exit(1s) == 0
     expect process.terminal_output().contains("12 3 coach catches roe 0 19 0")
