@@ -27,7 +27,7 @@ pub data Options {
 }
 
 // The options that take no value. A new Bool in Options has to be listed here too, or a stray word
-// after it would be taken for its value.
+// after it would be taken for its value. A test compares this with `--help`.
 const flags: List<Text> = ["--cues", "-h", "--help"]
 
 Options is cli.Cli {

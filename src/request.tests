@@ -4,6 +4,19 @@ import ./cues
 import ./helpers { files_on_disk, random_rush }
 import ./main
 
+test "`flags` lists just the options that --help shows with no value" with scenarios {
+  scenarios.run(main.main, autostart: false, () => {
+    var shown = List<Text>()
+    for line in run_command("--help").stdout.lines() {
+      // An option's line starts like `-o, --out FILE`, and two spaces come before the rest.
+      words = line.trim().cut_text("  ").0.words().map(word => word.trim_suffix(","))
+      if words.all(word => word.starts_with("-")) { shown.append(words.map(word => "{word}")) }
+    }
+
+    expect shown.sorted() == flags.sorted()
+  })
+}
+
 // The rush hour that these options ask for.
 fn asked_for(seed: Int, shape: Rush, swaps: Swaps? = none, wear: Text? = none) -> Rush {
   digits = shape.queue.map(plate => "{plate}").join("")
