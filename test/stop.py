@@ -74,23 +74,16 @@ def expect_quiet_stop(run, stop):
     assert (code, said) == (-stop, b""), f"{run.args}: {stop.name} gave {code} and {said}"
 
 
-def check_interrupted_film():
-    before = {"f.ppm": b"the old film"}
-    with folder_with(before) as folder, started(f"{LONG_FILM} --out f.ppm", folder) as run:
-        time.sleep(0.3)
-        assert pause_in_save(run, folder)
-        expect_quiet_stop(run, signal.SIGINT)
-        assert contents(folder) == before, f"it left {os.listdir(folder)}"
-
-
-# `whole` is the finished file, if the save is so short that it may finish first.
-def check_stopped_save(args, stop, before, through_link, whole=None, tries=20):
+# `whole` is the finished file, if the save is so short that it may finish first. The signal
+# comes as soon as the save is seen to begin, but no sooner than `delay` seconds into the run.
+def check_stopped_save(args, stop, before, through_link, whole=None, delay=0, tries=20):
     with folder_with(before) as folder, folder_with({}) as elsewhere:
         (elsewhere / "out").symlink_to(folder.resolve() / "out")
         with started(f"{args} --out out", elsewhere if through_link else folder) as run:
+            time.sleep(delay)
             if not pause_in_save(run, folder):
                 assert tries > 1, f"{args}: it was never seen saving"
-                return check_stopped_save(args, stop, before, through_link, whole, tries - 1)
+                return check_stopped_save(args, stop, before, through_link, whole, delay, tries - 1)
 
             expect_quiet_stop(run, stop)
 
@@ -123,8 +116,6 @@ def check_waits_on_pipes(stop):
             expect_quiet_stop(run, stop)
 
 
-check_interrupted_film()
-
 sheet = subprocess.check_output([PROGRAM, "7"])
 short_film = subprocess.check_output([PROGRAM, *SHORT_FILM.split()])
 for stop in STOPS:
@@ -134,3 +125,6 @@ for stop in STOPS:
 for stop, before, through_link in itertools.product(STOPS, [{}, {"out": b"old"}], [False, True]):
     check_stopped_save("7", stop, before, through_link, sheet)
     check_stopped_save(LONG_FILM, stop, before, through_link)
+
+# Ctrl-C when a film is partway through.
+check_stopped_save(LONG_FILM, signal.SIGINT, {"out": b"old"}, through_link=False, delay=0.3, tries=1)
