@@ -1,4 +1,4 @@
-import ./helpers { is_same_paint, painted, random_rush }
+import ./helpers { expect_shows, painted, random_rush }
 import ./scene
 
 test "each place shows its cue's frame, pixel for pixel" (seed: Int, at: u16) {
@@ -37,17 +37,6 @@ test "a topping is whole as it crosses between places, which may be from differe
   picture = (6 * (rush.queue.size - 1 - place) + 12 * (2 + rush.hurry) + 8) % rush.picture_count()
   (cue, shown) = (rush.cue(place, picture), paint(seed, rush, picture))
   whole = scene.airborne(Menu(seed).swapped(cue.sheet), cue.strip, cue.frame)
-
-  // Where the topping is opaque, it looks the same on any board.
-  on_white = painted(whole, 384, palette.white)
-  var compared = [0, 0]
-  for y, pixels in painted(whole, 384, palette.shadow).rows {
-    for x, expected in pixels {
-      if expected != on_white.rows[y][x] { continue }
-      expect is_same_paint(shown.rows[y][192 * place + x], expected)
-      compared[x / 192] += 1
-    }
-  }
-
-  expect compared.all(count => count > 100)
+  compared = expect_shows(shown, whole, left: 192 * place, width: 384)
+  expect compared.count(x => x < 192) > 100 and compared.count(x => x >= 192) > 100
 }

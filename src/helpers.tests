@@ -5,6 +5,7 @@ import ./drawing { Drawing }
 import ./geometry { Point, point }
 import ./layout { frame_height, frame_width }
 import ./menu { Plate, Topping }
+import ./palette
 import ./picture { Color, Picture, rgb }
 import ./raster
 import ./ring { Ring }
@@ -25,6 +26,24 @@ pub fn nibs(drawing: Drawing) -> List<raster.Nib> {
 // Two frames work from different origins, so a blend may round the other way.
 pub fn is_same_paint(a: Color, b: Color) -> Bool {
   [(a.red, b.red), (a.green, b.green), (a.blue, b.blue)].all(((x, y)) => (Int(x) - y).abs() <= 1)
+}
+
+// Checks that `shown` has all of a drawing's opaque pixels, in the `width` columns that begin at
+// `left`. Returns each of those pixels' x in the drawing, so that a test can see that it had
+// enough.
+pub fn expect_shows(shown: Picture, drawing: Drawing, left: Size, width: Size) -> List<Int> {
+  // Where a drawing is opaque, it looks the same on the darkest paint as on the lightest.
+  on_white = painted(drawing, width, palette.white)
+  var compared = List<Int>()
+  for y, row in painted(drawing, width, palette.shadow).rows {
+    for x, expected in row {
+      if expected != on_white.rows[y][x] { continue }
+      expect is_same_paint(shown.rows[y][left + x], expected)
+      compared.push(x)
+    }
+  }
+
+  compared
 }
 
 // The paint that each topping has most of.

@@ -1,5 +1,5 @@
 import ./flight { catch_lag }
-import ./helpers { flesh, is_same_paint, painted, points_in }
+import ./helpers { expect_shows, flesh, nibs, painted, points_in }
 import ./menu { Topping }
 import ./picture { rgb }
 import ./strips
@@ -17,11 +17,9 @@ test "the sample is made of the sheet's own frames, each flight beside its catch
 
 test "the heap stays inside the panel" (seed: Int) {
   area = Panel.pileup.area()
-  for coat in heap(Menu(seed)).placed(point(heap_middle, acting.plate_home.y)).coats {
-    for nib in coat.shapes.flat_map(shape => shape.nibs()) {
-      expect (nib.center.x + nib.radius) * zoom < F64(area.width)
-      expect (frame_height - nib.center.y + nib.radius) * zoom < F64(area.height)
-    }
+  for nib in nibs(heap(Menu(seed)).placed(point(heap_middle, acting.plate_home.y))) {
+    expect (nib.center.x + nib.radius) * zoom < F64(area.width)
+    expect (frame_height - nib.center.y + nib.radius) * zoom < F64(area.height)
   }
 }
 
@@ -35,18 +33,8 @@ test "the pileup shows all of each sample frame's junction, commuter and topping
     sample.add(scene.figure(menu, strip, frame))
     sample.add(scene.airborne(menu, strip, frame))
 
-    // Where the sample is opaque, it looks the same on black as on white.
-    on_white = painted(sample, board: rgb(0xffffff))
-    var compared = 0
-    for y, row in painted(sample, board: rgb(0)).rows {
-      for x, expected in row {
-        if expected != on_white.rows[y][x] { continue }
-        expect is_same_paint(shown.rows[y][slot * frame_width + x], expected)
-        compared += 1
-      }
-    }
-
-    expect compared > 3000
+    compared = expect_shows(shown, sample, left: slot * frame_width, width: frame_width)
+    expect compared.size > 3000
   }
 }
 

@@ -1,8 +1,9 @@
 import ./geometry
-import ./helpers { is_same_paint, nibs, painted }
+import ./helpers { expect_shows, is_same_paint, nibs, painted }
 import ./layout { Row, frame_height }
 import ./menu { Topping }
-import ./picture { Picture }
+import ./palette
+import ./picture { Picture, Rect }
 import ./raster
 import ./roe
 import ./strips { Act, strip_in }
@@ -105,6 +106,16 @@ test "a topping only crosses the shared edge, and only while both strips play" (
   }
 }
 
+fn side_by_side(frames: [Picture]) -> Picture {
+  var canvas = Picture(frames.size * frame_width, frame_height, palette.ink)
+  for nth, part in frames {
+    area = Rect { left: nth * frame_width, top: 0, width: frame_width, height: frame_height }
+    canvas.paste(part, area)
+  }
+
+  canvas
+}
+
 test "the two frames, side by side, show one whole topping" (
   seed: Int,
   thrower: Plate,
@@ -117,22 +128,9 @@ test "the two frames, side by side, show one whole topping" (
   losing = Strip { plate: thrower, act: :losing }
   left = painted(frame(menu, losing, moment + catch_lag))
   right = painted(frame(menu, Strip { plate: catcher, act: :catching(thrower) }, moment))
-
-  // Where the topping is opaque, it looks the same on black as on white.
   whole = airborne(menu, losing, moment + catch_lag)
-  on_black = painted(whole, 2 * frame_width, picture.rgb(0))
-  on_white = painted(whole, 2 * frame_width, picture.rgb(0xffffff))
-  var compared = 0
-  for y, pixels in on_black.rows {
-    for x, expected in pixels {
-      if expected != on_white.rows[y][x] { continue }
-      shown = if x < frame_width { left.rows[y][x] } else { right.rows[y][x - frame_width] }
-      expect is_same_paint(shown, expected)
-      compared += 1
-    }
-  }
-
-  expect compared > 1000
+  compared = expect_shows(side_by_side([left, right]), whole, left: 0, width: 2 * frame_width)
+  expect compared.size > 1000
 }
 
 // Counts eggs as a person would, by the patches of yolk that can be seen.
