@@ -8,6 +8,7 @@ import ./palette { cream, vermilion }
 import ./picture { Color, rgb }
 
 const rice_half_width = 38.0
+const rice_edge_steps = 120
 const rice_color = rgb(0xfffaea)
 const rice_shade = rgb(0xecd2a0)
 const leather = rgb(0x8a4a26)
@@ -45,7 +46,7 @@ fn plate(glaze: Color, spin: F64) -> Drawing {
 
 // A loaf with a lumpy edge, standing on the origin.
 fn rice() -> Drawing {
-  edge = geometry.sample(0, 360, 120, angle => {
+  edge = geometry.sample(0, 360, rice_edge_steps, angle => {
     lump = 0.96 + 0.06 * (angle * 7.5).to_radians().sin().abs()
     boxy = direction(angle).map(part => part.abs().pow(0.62).copysign(part))
     point(0, -rice_height / 2) + boxy * point(rice_half_width, rice_height / 2) * lump

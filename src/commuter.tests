@@ -5,6 +5,7 @@ import ./layout { Frame, Row }
 import ./menu { Menu, Persona, Plate }
 import ./scene
 import ./strips { Strip, strip_in }
+import ./track
 
 // The outlines of the areas that are filled with a color, from back to front.
 fn areas_in(drawing: Drawing, color: Color) -> List<List<Point>> {
@@ -16,8 +17,10 @@ fn areas_in(drawing: Drawing, color: Color) -> List<List<Point>> {
 
 // From the middle of the rice's base to the middle of its top.
 fn backbone(drawing: Drawing) -> (Point, Point) {
+  // `rice` draws its edge clockwise from the right, so those are a quarter and three quarters of
+  // the way around.
   edge = areas_in(drawing, rice_shade)[0]
-  (edge[30], edge[90])
+  (edge[rice_edge_steps / 4], edge[3 * rice_edge_steps / 4])
 }
 
 fn frames_of(menu: Menu, strip: Strip) -> List<Drawing> {
@@ -29,8 +32,9 @@ test "a losing plate follows the siding that's painted under it" (seed: Int, pla
   strip = Strip { plate, act: :losing }
   var deepest = 0.0
   for at, frame in frames_of(menu, strip) {
-    // The straight belt's near edge is at 142, and a plate rides 15 above the edge.
-    slats = points_in(frame, rgb(0x7d5442)).filter(spot => (spot.x - 96).abs() < 4)
+    // The siding is filled with the slats' color, and the plate is over x = 96. The straight belt's
+    // near edge is at 142, and a plate rides 15 above the edge.
+    slats = points_in(frame, track.slat_color).filter(spot => (spot.x - 96).abs() < 4)
     edge = max(slats.map(spot => spot.y).max() else 0, 142)
     rim = areas_in(scene.figure(menu, strip, at), menu.commuters[plate].glaze)[0]
     expect (middle(rim).y - (edge - 15)).abs() < 3

@@ -12,7 +12,7 @@ pub const speed = 32  // pixels per frame
 const half_width = 11.0
 const slat_spacing = 96
 const rubber = rgb(0x4a2f2a)
-const slat_color = rgb(0x7d5442)
+pub const slat_color = rgb(0x7d5442)
 
 // How far the slats have slid. Every strip has them in the same place in the same frame.
 fn slide(frame: Frame) -> Int { frame * speed % slat_spacing }
