@@ -7,10 +7,10 @@ import ./layout { frame_height }
 import ./menu { Menu, Topping }
 import ./palette
 import ./roe { Egg }
-import ./toppings { Flex }
+import ./toppings { Flex, Slab }
 
 // A part of a topping that flies by itself.
-pub type Piece = whole(Topping) | egg(Egg)
+pub type Piece = whole(Slab) | egg(Egg)
 
 pub fn pieces(menu: Menu, topping: Topping) -> List<Piece> {
   // No egg is left out, or drawn twice.
@@ -18,10 +18,17 @@ pub fn pieces(menu: Menu, topping: Topping) -> List<Piece> {
     result.size == menu.eggs.size
       and every at, egg in menu.eggs { result[at] is :egg(listed) and identical(listed, egg) }
   } else {
-    result == [:whole(topping)]
+    result is [:whole(slab)] and slab.name == topping.name
   }
 
-  if topping == :roe { menu.eggs.map(egg => Piece.egg(egg)) } else { [:whole(topping)] }
+  match topping {
+    :roe => menu.eggs.map(egg => Piece.egg(egg))
+    :salmon => [:whole(:salmon)]
+    :omelette => [:whole(:omelette)]
+    :prawn => [:whole(:prawn)]
+    :octopus => [:whole(:octopus)]
+    :mackerel => [:whole(:mackerel)]
+  }
 }
 
 pub fn Piece.delay(self) -> Delay {
@@ -35,12 +42,10 @@ pub fn Piece.worn(self, pose: Pose, time: F64) -> Drawing {
   tilt = pose.tip + pose.lean * 0.4 - 3
   spread = point(1 + 0.28 * pose.splat, 1 - 0.22 * pose.splat)
   match self {
-    :whole(topping) => {
+    :whole(slab) => {
       droop = geometry.mix(30 + 12 * wave(time - 0.1), 14, pose.splat)
-      give = if topping == :omelette { point(1, 1) } else { spread }
-      draw_whole(topping, Flex { droop, ripple: 6, time })
-        .warped(spot => spot * give)
-        .placed(place, tilt)
+      give = if slab == :omelette { point(1, 1) } else { spread }
+      slab.draw(Flex { droop, ripple: 6, time }).warped(spot => spot * give).placed(place, tilt)
     }
     :egg(egg) => egg.draw().placed(place + (egg.nest * spread * spread).rotate(direction(tilt)))
   }
@@ -51,11 +56,11 @@ pub fn Piece.flying(self, spot: Spot) -> Drawing {
   place = point(F64(spot.x), F64(frame_height - spot.height))
   tilt = F64(spot.tilt)
   match self {
-    :whole(topping) => {
-      flex = flex_in_flight(topping, spot.stage)
+    :whole(slab) => {
+      flex = flex_in_flight(slab, spot.stage)
 
       // A curled topping turns about its center of gravity, which is inside the curl.
-      balanced = draw_whole(topping, flex).placed(point(0, -0.16 * flex.droop))
+      balanced = slab.draw(flex).placed(point(0, -0.16 * flex.droop))
       var piece = streaks(48, [-9, 6]).placed(place)
       piece.add(balanced.placed(place, tilt))
       piece
@@ -71,25 +76,14 @@ pub fn Piece.flying(self, spot: Spot) -> Drawing {
   }
 }
 
-fn flex_in_flight(topping: Topping, stage: Stage) -> Flex {
+fn flex_in_flight(slab: Slab, stage: Stage) -> Flex {
   time = F64(stage)
-  match topping {
+  match slab {
     :salmon => Flex { droop: 38 * wave(time * 0.3 + 0.4), ripple: 46, time: time * 0.3 }
     :prawn => Flex { droop: 75 + 35 * wave(time / 3) }
     :octopus => Flex { droop: -45 * wave(time / 5), ripple: 30, time: time / 3 }
     :mackerel => Flex { droop: 42 * wave(time / 2 + 0.25), ripple: 10, time: time / 4 }
-    :omelette | :roe => Flex {}
-  }
-}
-
-fn draw_whole(topping: Topping, flex: Flex) -> Drawing {
-  match topping {
-    :salmon => toppings.salmon(flex)
-    :omelette => toppings.omelette()
-    :prawn => toppings.prawn(flex)
-    :octopus => toppings.octopus(flex)
-    :mackerel => toppings.mackerel(flex)
-    :roe => panic("roe is drawn an egg at a time")
+    :omelette => Flex {}
   }
 }
 

@@ -100,7 +100,7 @@ test "the salmon flaps in every frame, and bows both up and down" (seed: Int) {
   for at in 1..outlines.size { expect flexing(outlines[at - 1], outlines[at]) > 5 }
 
   // How far the slice's bulk is below the line between its ends.
-  straight = points_in(toppings.salmon(Flex {}), flesh(:salmon))
+  straight = points_in(Slab.salmon.draw(Flex {}), flesh(:salmon))
   tail = straight.find_min_by(spot => spot.x) else panic("it has an outline")
   head = straight.find_max_by(spot => spot.x) else panic("it has an outline")
   sags = outlines.map(outline => {

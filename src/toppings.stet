@@ -4,6 +4,19 @@ import ./geometry { Point, direction, ellipse, point, sample, wave }
 import ./palette { cream, ink, vermilion }
 import ./picture { rgb }
 
+// Any topping but roe, which is a heap of eggs.
+pub type Slab = salmon | omelette | prawn | octopus | mackerel
+
+pub fn Slab.draw(self, flex: Flex) -> Drawing {
+  match self {
+    :salmon => salmon(flex)
+    :omelette => omelette()
+    :prawn => prawn(flex)
+    :octopus => octopus(flex)
+    :mackerel => mackerel(flex)
+  }
+}
+
 // How a topping is bent, in degrees: its ends hang down by `droop`, and a wave of up to `ripple`
 // runs along it as `time` goes by.
 pub data Flex { droop: F64 = 0, ripple: F64 = 0, time: F64 = 0 }
@@ -28,7 +41,7 @@ fn points(pairs: [F64]) -> List<Point> {
   List.filled_by(pairs.size / 2, at => point(pairs[2 * at], pairs[2 * at + 1]))
 }
 
-pub fn salmon(flex: Flex) -> Drawing {
+fn salmon(flex: Flex) -> Drawing {
   edge = shape([
     -42, -10, -22, -11, 0, -11, 22, -11, 45, -10, 46, -2, 41, 9, 22, 10, 0, 10, -22, 10, -45, 9,
     -46, 1,
@@ -44,7 +57,7 @@ pub fn salmon(flex: Flex) -> Drawing {
 }
 
 // It's a brick, so it doesn't bend.
-pub fn omelette() -> Drawing {
+fn omelette() -> Drawing {
   edge = points([-37, -13, 0, -14, 37, -13, 38, 0, 37, 12, 0, 12, -37, 12, -38, 0, -37, -13])
   var brick = Drawing {}
   brick.fill(edge, rgb(0xffd23f))
@@ -57,7 +70,7 @@ pub fn omelette() -> Drawing {
   brick
 }
 
-pub fn prawn(flex: Flex) -> Drawing {
+fn prawn(flex: Flex) -> Drawing {
   var prawn = Drawing {}
   for side in [-1.0, 1.0] {
     fan = shape([-28, 0, -37, 11 * side, -47, 12 * side, -43, 2 * side])
@@ -75,7 +88,7 @@ pub fn prawn(flex: Flex) -> Drawing {
   prawn.warped(spot => flex.bend(spot))
 }
 
-pub fn octopus(flex: Flex) -> Drawing {
+fn octopus(flex: Flex) -> Drawing {
   var arm = Drawing {}
   for (x, y, radius) in [
     (33.0, 9.0, 6.0),
@@ -98,7 +111,7 @@ pub fn octopus(flex: Flex) -> Drawing {
 }
 
 // The chef didn't have time to slice this one.
-pub fn mackerel(flex: Flex) -> Drawing {
+fn mackerel(flex: Flex) -> Drawing {
   blue = rgb(0x58a6d6)
   var fish = Drawing {}
   fish.blob(shape([-28, 0, -46, -13, -42, 0, -46, 12]), blue, 4)
