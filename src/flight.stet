@@ -59,41 +59,11 @@ pub fn Throw.in_catching_strip(self, delay: Delay, frame: Frame) -> Whereabouts 
   @locate(delay, frame + catch_lag, frame_width)
 }
 
-// While both strips play, they show the topping at the same height and tilt, a frame's width apart.
-pub proof fn strips_agree(throw: Throw, delay: Delay, frame: Frame) {
-  require frame >= catch_lag
-
-  spec leaving = throw.in_losing_strip(delay, frame)
-  spec entering = throw.in_catching_strip(delay, frame - catch_lag)
-  claim leaving is :flying(out)
-    and entering is :flying(into)
-    and out.height == into.height
-    and out.tilt == into.tilt
-    and out.stage == into.stage
-    and out.x == into.x + frame_width
-}
-
-// Once it's on its way, a piece carries straight on, by 24 pixels in each frame.
-pub proof fn carries_straight_on(throw: Throw, delay: Delay, frame: Frame) {
-  require frame < frames_per_strip - 1
-  claim is_steady(throw.in_losing_strip(delay, frame), throw.in_losing_strip(delay, frame + 1))
-  claim is_steady(throw.in_catching_strip(delay, frame), throw.in_catching_strip(delay, frame + 1))
-}
-
-spec fn is_steady(before: Whereabouts, after: Whereabouts) -> Bool {
-  if before is :flying(from) and after is :flying(to) {
-    to.x == from.x + if to.stage == 0 { 0 } else { 24 }
-  }
-}
-
-// However late it is, a piece starts on the thrower, has reached the edge when the losing strip
-// ends, and is on the catcher for the last three frames of the catching strip.
-pub proof fn what_takes_off_lands(throw: Throw, delay: Delay) {
-  claim throw.in_losing_strip(delay, 0) == :on_thrower
+// However late it is, a piece has reached the right edge when the losing strip ends, and hasn't yet
+// come in over the left edge when the catching strip starts. The other promises about a flight are
+// proved in scene.stet, where they also cover which throw and which window each strip uses.
+pub proof fn crosses_while_both_play(throw: Throw, delay: Delay) {
   claim throw.in_losing_strip(delay, frames_per_strip - 1) is :flying(spot)
     and spot.x >= frame_width
   claim throw.in_catching_strip(delay, 0) is :flying(spot) and spot.x < 0
-  claim every frame in frames_per_strip - 3..frames_per_strip {
-    throw.in_catching_strip(delay, frame) == :on_catcher
-  }
 }

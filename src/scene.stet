@@ -1,4 +1,5 @@
-// All that's in one frame of a strip.
+// All that's in one frame of a strip. The proofs at the end keep two of README.md's promises, the
+// handoff and the landing.
 import ./acting { Pose }
 import ./commuter
 import ./drawing { Drawing }
@@ -47,74 +48,6 @@ fn sighting(menu: Menu, strip: Strip, piece: Piece, frame: Frame) -> Sighting {
   }
 }
 
-// Whoever is catching it, a topping comes in at the height and tilt at which it went out.
-pub proof fn any_catcher_will_do(
-  menu: Menu,
-  thrower: Plate,
-  catcher: Plate,
-  piece: Piece,
-  frame: Frame,
-) {
-  require frame >= catch_lag
-
-  spec leaving = sighting(menu, Strip { plate: thrower, act: :losing }, piece, frame)
-  spec entering =
-    sighting(menu, Strip { plate: catcher, act: :catching(thrower) }, piece, frame - catch_lag)
-  claim leaving is :flying(out)
-    and entering is :flying(into)
-    and identical(into, Spot { ..out, x: out.x - frame_width })
-}
-
-// A topping flies the same way on each of a seed's sheets, whichever plate has been passed it.
-pub proof fn any_sheet_will_do(menu: Menu, swaps: Swaps, owner: Plate, piece: Piece, frame: Frame) {
-  spec heir = (owner + swaps) % plate_count
-  claim identical(
-    sighting(menu, Strip { plate: owner, act: :losing }, piece, frame),
-    sighting(menu.swapped(swaps), Strip { plate: heir, act: :losing }, piece, frame),
-  )
-}
-
-// In every strip, a piece that's in the air is seen 24 pixels farther on in the next frame. Only
-// the late egg may wait, and only over its thrower.
-pub proof fn seen_to_carry_on(menu: Menu, strip: Strip, piece: Piece, frame: Frame) {
-  require frame < frames_per_strip - 1
-
-  spec before = sighting(menu, strip, piece, frame)
-  spec after = sighting(menu, strip, piece, frame + 1)
-  spec is_late = piece is :egg(egg) and egg.is_late
-  spec thrower_x = if strip.act == :losing { frame_width / 2 } else { -frame_width / 2 }
-  claim if before is :flying(from) and after is :flying(to) {
-    to.x == from.x + 24 or (is_late and from.x == thrower_x and to.x == thrower_x)
-  }
-}
-
-// Every piece is worn when a losing strip starts, and when a catching strip ends.
-pub proof fn every_piece_lands(menu: Menu, thrower: Plate, catcher: Plate, piece: Piece) {
-  claim sighting(menu, Strip { plate: thrower, act: :losing }, piece, 0) == :worn
-  claim sighting(
-    menu,
-    Strip { plate: catcher, act: :catching(thrower) },
-    piece,
-    frames_per_strip - 1,
-  ) == :worn
-}
-
-// No piece goes missing on the way, or jumps back. The thrower wears it until frame 4, and then
-// it's in the air until it lands for good: in catching frame 6, or in frame 9 if it's the late egg.
-pub proof fn no_piece_vanishes(
-  menu: Menu,
-  thrower: Plate,
-  catcher: Plate,
-  piece: Piece,
-  frame: Frame,
-) {
-  spec leaving = sighting(menu, Strip { plate: thrower, act: :losing }, piece, frame)
-  spec entering = sighting(menu, Strip { plate: catcher, act: :catching(thrower) }, piece, frame)
-  spec landing = if piece is :egg(egg) and egg.is_late { 9 } else { 6 }
-  claim if frame <= 4 { leaving is :worn } else { leaving is :flying(_) }
-  claim if frame < landing { entering is :flying(_) } else { entering is :worn }
-}
-
 // What's in the air, which may reach past the frame's edge.
 pub fn airborne(menu: Menu, strip: Strip, frame: Frame) -> Drawing {
   var air = Drawing {}
@@ -142,4 +75,67 @@ pub fn figure(menu: Menu, strip: Strip, frame: Frame) -> Drawing {
   figure.add(effects.sparks(pose))
   figure.add(effects.daze(pose, F64(frame) / 9))
   figure
+}
+
+// The handoff: whoever is catching it, a topping comes in at the height and tilt at which it went
+// out.
+pub proof fn any_catcher_will_do(
+  menu: Menu,
+  thrower: Plate,
+  catcher: Plate,
+  piece: Piece,
+  frame: Frame,
+) {
+  require frame >= catch_lag
+
+  spec leaving = sighting(menu, Strip { plate: thrower, act: :losing }, piece, frame)
+  spec entering =
+    sighting(menu, Strip { plate: catcher, act: :catching(thrower) }, piece, frame - catch_lag)
+  claim leaving is :flying(out)
+    and entering is :flying(into)
+    and identical(into, Spot { ..out, x: out.x - frame_width })
+}
+
+// The handoff, between sheets: a topping flies the same way on each of a seed's sheets, whichever
+// plate has been passed it.
+pub proof fn any_sheet_will_do(menu: Menu, swaps: Swaps, owner: Plate, piece: Piece, frame: Frame) {
+  spec heir = (owner + swaps) % plate_count
+  claim identical(
+    sighting(menu, Strip { plate: owner, act: :losing }, piece, frame),
+    sighting(menu.swapped(swaps), Strip { plate: heir, act: :losing }, piece, frame),
+  )
+}
+
+// The handoff, from frame to frame: in every strip, a piece that's in the air is seen 24 pixels
+// farther on in the next frame. Only the late egg may wait, and only over its thrower.
+pub proof fn seen_to_carry_on(menu: Menu, strip: Strip, piece: Piece, frame: Frame) {
+  require frame < frames_per_strip - 1
+
+  spec before = sighting(menu, strip, piece, frame)
+  spec after = sighting(menu, strip, piece, frame + 1)
+  spec is_late = piece is :egg(egg) and egg.is_late
+  spec thrower_x = if strip.act == :losing { frame_width / 2 } else { -frame_width / 2 }
+  claim if before is :flying(from) and after is :flying(to) {
+    to.x == from.x + 24 or (is_late and from.x == thrower_x and to.x == thrower_x)
+  }
+
+  // It waits just as long as its flight is in stage 0.
+  claim if before is :flying(from) and after is :flying(to) { (to.x == from.x) == (to.stage == 0) }
+}
+
+// The landing: no piece goes missing on the way, or jumps back. The thrower wears it until frame 4,
+// and then it's in the air until it lands for good: in catching frame 6, or in frame 9 if it's the
+// late egg.
+pub proof fn no_piece_vanishes(
+  menu: Menu,
+  thrower: Plate,
+  catcher: Plate,
+  piece: Piece,
+  frame: Frame,
+) {
+  spec leaving = sighting(menu, Strip { plate: thrower, act: :losing }, piece, frame)
+  spec entering = sighting(menu, Strip { plate: catcher, act: :catching(thrower) }, piece, frame)
+  spec landing = if piece is :egg(egg) and egg.is_late { 9 } else { 6 }
+  claim if frame <= 4 { leaving is :worn } else { leaving is :flying(_) }
+  claim if frame < landing { entering is :flying(_) } else { entering is :worn }
 }
