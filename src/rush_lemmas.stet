@@ -24,9 +24,7 @@ proof fn neighbors_share_a_round(rush: Rush, place: Int, picture: Int) {
 
   spec left = rush.progress(place, picture)
   spec right = rush.progress(place + 1, picture)
-  claim if left.nth_strip == 0 and left.frame >= catch_lag { left.round == right.round } by {
-    cases rush.hurry
-  }
+  claim if left.nth_strip == 0 and left.frame >= catch_lag { left.round == right.round }
 }
 
 // Each picture takes a place on by a frame, or else to the next strip, or else to the next round.
@@ -41,8 +39,6 @@ proof fn progress_ticks(rush: Rush, place: Int, picture: Int) {
     to.round == from.round and to.nth_strip == from.nth_strip + 1
   } else {
     to.round == from.round + 1 and to.nth_strip == 0
-  } by {
-    cases rush.hurry
   }
 }
 
@@ -52,9 +48,7 @@ proof fn progress_in_film(rush: Rush, place: Int) {
 
   spec first = rush.progress(place, 0)
   spec last = rush.progress(place, rush.picture_count())
-  claim last == Progress { ..first, round: first.round + rush.round_count() } by {
-    cases rush.hurry
-  }
+  claim last == Progress { ..first, round: first.round + rush.round_count() }
 }
 
 // A place has the same topping a whole film later. The bound on `round` only keeps the sums from
