@@ -1,19 +1,33 @@
 # Wrong Fish, Wrong Rice
 
-Paints a PPM sprite sheet of sushi commuters who take a conveyor junction too fast, lose their
-toppings and are flattened by somebody else's. A sample pileup runs along the bottom. It also plays
-the strips as an endless rush hour, in a looping film or a list of cues for a game.
+This command paints sprite sheets for a game or an animation. Sushi commuters take a conveyor junction
+too fast, lose their toppings and are flattened by somebody else's. It can also chain the sheet's
+strips into an endless rush hour, as a looping film or as a list of cues for a game to follow.
 
-    stet build                            # writes tmp/main
+## Making a sheet
+Run these from the project's top. The first builds the program as tmp/main, and the second saves the
+sheet for seed 7.
+
+    stet build
     tmp/main 7 --out sheet.ppm
-    tmp/main 7 --swaps 1 > swapped.ppm
-    tmp/main 7 --rush 0123 --out film.ppm
-    tmp/main 7 --rush 0123 --cues
-    tmp/main 7 --rush 0101 --wear salmon,roe,omelette,mackerel --out film.ppm
 
-The seed is a whole number from −2⁶³ to 2⁶³ − 1. It picks four commuters, their plates and gaits, the
-color of the board, and the special (prawn, octopus or mackerel) that joins the salmon, omelette and
-roe.
+The sheet is a 32 MB picture in PPM format, with five strips for each of four plates and a sample
+pileup along the bottom. The seed is any whole number from −2⁶³ to 2⁶³ − 1. It picks four commuters,
+their plates and gaits, the color of the board, and the special (prawn, octopus or mackerel) that joins
+the salmon, omelette and roe.
+
+The other options are explained below, and `--help` lists them all.
+
+| Command | What it makes |
+|-|-|
+| `tmp/main 7 --swaps 1 --out swapped.ppm` | It saves the same sheet with every topping passed one plate along. |
+| `tmp/main 7 --rush 0123 --out film.ppm` | It saves a looping film of plates 0 to 3 trading toppings, in 192 pictures. |
+| `tmp/main 7 --rush 0123 --cues` | It prints that film's cues, which say what frames to show and when. |
+| `tmp/main 7 --rush 01 --wear roe,salmon --out pair.ppm` | It saves a film of two plates that start in roe and salmon. |
+
+Without `--out` (or `-o`), the result goes to standard output. Cues may go to a terminal, but a sheet or
+a film is refused there. That refusal, or a bad argument, exits with 2 and writes only its message.
+Output that can't be written exits with 1, or quietly with 141 if a pipe's reader has gone.
 
 ## Cutting up the sheet
 The sheet is 2608 by 4096 pixels, with 20 labeled strips of 12 frames. Counting from 0, frame `f` of
@@ -50,7 +64,7 @@ place shows a frame from one of the seed's four sheets.
 names are those in the seed's cues, in lower case. A topping may be named more than once, or not at
 all, but neighboring names must differ, and so must the first and last, for the same reason as digits
 must. A place's first loss is from the sheet on which its plate starts in the named topping. `--wear`
-needs `--rush`, and can't go with `--swaps`, whatever its value.
+can't go with `--swaps`, whatever its value. Like `--hurry` and `--cues`, it needs `--rush`.
 
 A space in the list splits it into two words. So whenever `--wear` is given and there's a stray word
 besides the seed, wherever it stands, the message says that there's an extra argument, and that
@@ -73,8 +87,8 @@ next line. A catch is taken from the sheet on which that place just lost.
 ## Stopping a save
 `--out` writes a hidden file beside yours, and renames it once it's whole. If Ctrl-C, a plain `kill` or
 a hang-up stops the save, that file is removed, so the folder is as it was, unless the save had just
-finished. The program says nothing, and ends by that signal. Under `nohup`, it carries on through a
-hang-up.
+finished. The program says nothing, and ends by that signal. It carries on through a signal that was
+being ignored when it started, as a hang-up is under `nohup`.
 
 Nothing can clean up after `kill -9` or a power cut. They leave the old file or the whole new one, but
 may also leave the hidden file, which can be as large as the film. So may any other signal, or a
@@ -85,101 +99,49 @@ run this in the folder while nothing is being saved there:
 
     rm -f .*.saving~
 
-## What's proved
-These hold for every seed, in any run that doesn't panic. Three jobs around them are only tested:
-- **Drawing.** The proofs say where things go. They don't say that the right topping, or anything
-  else, is then drawn there.
-- **Passing on a film's options.** The proofs cover reading a queue, reading a list and making a
-  timetable, each alone. They don't say that your seed and options are what those steps are given.
-- **Writing.** They don't say that the bytes are saved or printed, that a film has all its pictures in
-  order, or what the cue list says.
+## What's proved and what's only tested
+`stet prove --thorough` checks the proofs, and `stet test --thorough --scripts` runs the tests. A proof
+holds for every seed, in any run that doesn't panic. A test tries generated seeds or a few fixed ones.
+Each promise below names the files in src/ that hold its proofs.
 
-Of a sheet:
-- **The handoff.** While a topping's losing strip and any of its catching strips both play, they put
-  it at the same height and tilt, exactly one frame's width apart. Once it's on its way, it goes 24
-  pixels a frame. It flies the same way whatever `--swaps` is. For roe, this is about the point that
-  the eggs scatter around. The late egg has a point of its own.
-- **The landing.** Every piece of a topping, and so every egg, is on the thrower through losing frame
-  4, and then in the air. It's on the catcher from catching frame 6 on, or from frame 9 if it's the
-  late egg.
-- **The loops.** A hurrying pose repeats with every bounce, and the belt moves 32 pixels a frame, even
-  across the loop's join. The junction moves with the belt, and two plates in a chain agree on where
-  both are. That a bounce has no jump in it, and that one strip leads smoothly into another, is only
+- **A topping enters a strip as it left the other** (scene.stet, flight.stet). It's proved that a losing
+  strip and any catching strip put it at the same height and tilt, a frame's width apart, whatever
+  `--swaps` is. Once on its way it goes 24 pixels a frame, and it reaches the edge while both play. For
+  roe, this is about the point that the eggs scatter around, and the late egg has its own. That the
+  right topping is then drawn there, whole, is only tested.
+- **Every egg lands** (scene.stet, hats.stet). It's proved that each piece of a topping is on the thrower
+  through losing frame 4, then in the air, and on the catcher from catching frame 6, or 9 for the late
+  egg. That every egg is drawn is only tested.
+- **Loops join without a jump** (acting.stet, track.stet). It's proved that a hurrying pose repeats with
+  every bounce, and that the belt and the junction keep a steady pace. That a bounce is smooth, and that
+  one strip leads smoothly into the next, is only tested.
+- **Each plate has all its strips** (strips.stet, sheet.stet). It's proved that each strip has exactly
+  one row, which is given its label and its frames in order. The labels' words, and the row numbers and
+  positions on this page, are only tested.
+- **No paint strays** (layout.stet, sheet.stet). It's proved that no two frames or other panels overlap,
+  that the sheet holds each just as it was painted alone, and that the rest is bare gutter. That an edge
+  cuts no commuter, and no topping but one that's crossing, is only tested.
+- **A seed always gives the same sheet** (main.stet, menu.stet). It's proved that a sheet depends only on
+  your seed and `--swaps`, that no two plates start in the same topping, and that a swap moves each
+  topping N plates on. A checksum of seed 7's sheet tests that it stays the same from build to build.
+- **Bad arguments are refused** (queue.stet, wear.stet). It's proved that a queue or a `--wear` list is
+  accepted just when it keeps the rules under "The film", and is read as written. The other refusals
+  and all the messages are only tested, as is passing your seed and options on to the film.
+- **A film hands its toppings along, and loops** (rush.stet, rush_promises.stet). It's proved that its
+  timetable has the rounds, starting toppings and length under "The film", and that its first picture
+  follows its last. Each place catches what the one before it lost, never what it lost itself, and
+  keeps that until its next loss. Naming the toppings of a `--swaps` gives the same timetable.
+- **The cues and the sheets give exactly the film** (film.stet). It's proved that each place in a picture
+  holds the frame that the timetable names, pixel for pixel. The text of the cues, and that a film has
+  all its pictures in order, are only tested.
+- **A save is all or nothing** (picture.stet). It's only proved that a picture's PPM bytes are its header
+  and then every pixel. Writing them, the exit codes, and what a failed or stopped save leaves are only
   tested.
-- **The strips.** Each plate has exactly one row for hurrying, one for losing, and one for each other
-  plate's topping. A row is given its own strip's label and frames, in order, and the title and the
-  pileup each get their own panel. That the row numbers and pixel positions are the ones under
-  "Cutting up the sheet" is only tested.
-- **No stray paint.** No two frames or other panels overlap. The finished sheet holds each one pixel
-  for pixel as it was painted alone, and all the rest is bare gutter.
-- **The file.** A picture's PPM bytes are its header and then every pixel, in order.
-- **The seed and the swaps.** A sheet depends only on the seed and the `--swaps` that you gave. No two
-  plates start in the same topping. A swap moves each topping N plates on, and changes nothing else
-  on the menu but the sheet's number.
 
-Of a film, for every queue, `--hurry` and choice of starting toppings:
-- **The queue.** It's accepted just when it has 2 to 10 digits from 0 to 3, neighbors differ, and so
-  do the first and last. It's read digit for digit.
-- **The `--wear` list.** It's accepted just when it has one name from the menu for each place,
-  neighbors differ, and so do the first and last. Each name is read as that place's starting topping.
-  That `--wear` is refused without `--rush`, or with `--swaps`, is only tested.
-- **The timetable,** which says what frame of what sheet each place shows:
-  - Each place plays whole strips of its own plate, in the rounds and at the times under "The film".
-  - In the round that the rightmost place begins in picture 0, each place loses its starting topping.
-    With `--swaps`, that loss is from the sheet that it names.
-  - Starting in the toppings that a `--swaps` would have given makes the same timetable.
-  - A place is in losing frames 6 to 11 just when the place on its right is in catching frames 0 to
-    5, of the same topping. The leftmost catches what the rightmost lost in the same round.
-  - A catch is from the sheet of the loss before it, and is never of the topping that was just
-    lost. The place then keeps what it caught until its next loss.
-  - The film has the fewest rounds that bring every topping back, and the picture that would follow
-    its last is its first.
-- **The pictures.** Each place holds the frame that the timetable gives it, pixel for pixel as it is
-  on that sheet.
+The acting and the style, such as the salmon's flapping and the drop shadows, are only tested. Nothing
+checks that the pictures look good, so look at a sheet before you change the checksum in test/run.sh. A
+film's memory was only measured by hand.
 
-## What's only tested
-Most of these are tried on generated seeds. Those marked † use a few fixed seeds.
-- The saved file has every label and frame where this page says, in the swapped toppings.†
-- A strip shows its own topping and no other. Two frames side by side show one whole topping, and no
-  other edge cuts a topping or a commuter.
-- The omelette's pixels are at the proved height and tilt, and other pieces are placed in the same
-  way. The omelette tumbles, the salmon flaps, and the roe scatters and regroups.
-- A roe strip draws every egg in every frame, and as many can be seen on the catcher at the end as
-  could be on the thrower at the start. In between, one egg may pass behind another.
-- A commuter's step across a loop's join is one that it also takes inside the loop, and no part of it
-  snaps back between bounces. Where strips meet, it looks as it would in a hurrying loop, apart from
-  its face and its topping.
-- The painted belt and junction slide 32 pixels in every frame, across every join, and two losing
-  frames side by side show one junction.†
-- A losing plate turns and follows the siding, its rice leans, and a catcher is flattened.
-- The rice has a vermilion outline, and it and its topping cast shadows.
-- Labels name the right commuter, deed and topping,† and the title gives the seed. A swapped sheet's
-  title also gives its number, clear of the other lettering.
-- The pileup shows the strips' own frames,† and nobody in its heap has the topping that they start
-  that sheet in.
-- The menu always has salmon, omelette, roe and a special, and exactly one egg is late.
-- The sheet is refused if it would reach a terminal, by any of some fifty names and links.†
-- A film is refused on a terminal too, and cues aren't. A bad option's message names it and says why,
-  and an unknown topping's lists the seed's four.†
-- A refusal tells of an extra argument just when there's a stray word and `--wear`. Otherwise, `--wear`
-  with any `--swaps` gets the message that names both.
-- Cutting up the four sheets as the cues say gives exactly the film, for five films, two of them
-  with `--wear` and one as large as can be.† Nine cue lists are the owner's, byte for byte.†
-- `--wear` reaches the timetable: the cues have each place first lose what's named for it, and naming
-  the toppings of a `--swaps` gives the same timetable, and the same film byte for byte.†
-- The timetable agrees with one made by passing the toppings along by hand, and a topping is whole as
-  it crosses between two places of a film.
-- A film stops at a failed write, and a failed save leaves the old file.†
-- A sheet, a film or cues whose save is stopped by any of the three signals leave what was there or the
-  whole new file, and nothing else. A run that's waiting on a pipe stops too, and a signal that was
-  ignored stays ignored.†
-- The exit codes are right, and seed 7's sheet still has the checksum that's in test/run.sh.†
-
-Nothing checks that the pictures look good, so look at a sheet before you change that checksum.
-A film's memory was only measured by hand.
-
-## What's checked as it runs
-It isn't proved that the program never panics. An index or a sum that the compiler can't prove safe
-is checked as it runs, and so is that a letter is in the sign writer's alphabet, and that a topping
-which the pileup asks for is on the menu. Nothing is written until the whole sheet is painted, but a
-film is written a picture at a time. A saved file is only replaced once all of it has been written.
+It isn't proved that the program never panics. An index or a sum that the compiler can't prove safe is
+checked as it runs. So is that a letter is in the sign writer's alphabet, and that a topping which the
+pileup asks for is on the menu.
