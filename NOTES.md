@@ -27,16 +27,15 @@ None.
 ## Other rules
 - Frames are opaque, since PPM has no transparency. Each has its own stretch of belt on a flat board.
 - Exactly one egg is late. It's the one with eyes, and it lands three frames after the others.
+- Nobody in the pileup's heap wears the topping that they start that sheet in.
 - With `--swaps` 1 to 3, the title's SHEET and number are clear of its other lettering for any seed.
 - A terminal counts as one whatever name or link `--out` reaches it by, and so does any other character
   device but /dev/null.
-- A bad argument's message says why, and names the option that's wrong, or both if one needs or rules
-  out the other. An option counts as given even if its value is the default.
-- Only the first of these faults is reported: a stray word with `--wear`, any `--swaps` with `--wear`,
-  an argument that can't be read, an option that needs `--rush`, a bad queue, an unknown name in the
-  list, anything else that's wrong with the list, and pictures that would reach a terminal.
-- The message for an unknown name lists the seed's four toppings. An empty name, as after a last comma,
-  is unknown.
+- A bad option's message names it and says why, and names both if one needs or rules out the other. An
+  option counts as given even if its value is the default. The message for an unknown name, even an
+  empty one, lists the seed's four toppings.
+- Only one fault is reported. With `--wear`, a stray word comes before any other, and then a `--swaps`.
+  A bad queue comes before a bad list, and an unknown name before the list's other faults.
 - The word after a misspelled option isn't stray, since it may be that option's value. Nor is a lone
   word, which is taken for the seed.
 - A run that's stopped by a signal ends within about a second, even if it's waiting on a pipe.

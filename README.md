@@ -70,8 +70,8 @@ A space in the list splits it into two words. So whenever `--wear` is given and 
 besides the seed, wherever it stands, the message says that there's an extra argument, and that
 `--wear` takes its names with commas between and no spaces.
 
-The longest film has 840 pictures and is 852 MB. On four cores it took 7 seconds to save, and 12 MB of
-memory, about as much as a film of 48 pictures that's as wide.
+A film is written a picture at a time. The longest has 840 pictures and is 852 MB. On four cores it took
+7 seconds to save, and 12 MB of memory, about as much as a film of 48 pictures that's as wide.
 
 ## The cues
 With `--cues` as well, you get text in place of the film. The first line is like
@@ -125,8 +125,9 @@ Each promise below names the files in src/ that hold its proofs.
   your seed and `--swaps`, that no two plates start in the same topping, and that a swap moves each
   topping N plates on. A checksum of seed 7's sheet tests that it stays the same from build to build.
 - **Bad arguments are refused** (queue.stet, wear.stet). It's proved that a queue or a `--wear` list is
-  accepted just when it keeps the rules under "The film", and is read as written. The other refusals
-  and all the messages are only tested, as is passing your seed and options on to the film.
+  read just when its length and its digits or names are right, neighbors differ, and so do the first
+  and last, and that it's read as written. The other refusals and all the messages are only tested, as
+  is passing your seed and options on to the film.
 - **A film hands its toppings along, and loops** (rush.stet, rush_promises.stet). It's proved that its
   timetable has the rounds, starting toppings and length under "The film", and that its first picture
   follows its last. Each place catches what the one before it lost, never what it lost itself, and
